@@ -1,0 +1,17 @@
+// A *fold* is where the forward curve stops rising. Past it, two pixels are seen in the same place,
+// so the curve has no inverse.
+import ./old_lens { Curve, Ray }
+import ./polynomial
+
+// Returns the fold nearest the center, if there's one within `panel_radius`.
+pub fn find_first(curve: Curve, panel_radius: F64) -> Ray? {
+  // This is the derivative of legacy/lens.c's formula, as a polynomial in (radius / focal length)².
+  // Only its sign matters, so it's scaled down to where it and its own derivatives can't have an
+  // infinite coefficient.
+  unit = 1.0 / 64.0
+  slope = [unit, 3.0 * unit * curve.k1, 5.0 * unit * curve.k2, 7.0 * unit * curve.k3]
+
+  end = (panel_radius / curve.focal_length).powi(2)
+  first = try polynomial.sign_changes(slope, end).first()
+  Ray.through(curve, first.sqrt() * curve.focal_length)
+}

@@ -1,0 +1,42 @@
+import ./old_lens { OldLens }
+import ./samples { Shape, flat, folding, pincushion }
+
+test "a curve that keeps rising has no fold" {
+  expect find_first(each(flat, pincushion), 5000.0) is none
+}
+
+test "a fold is found only if it's within the radius" {
+  expect find_first(folding, 999.0) is none
+  expect find_first(folding, 1001.0) is some(fold)
+    and fold.panel.is_near(1000.0, 1e-9)
+    and fold.view.is_near(2000.0 / 3.0, 1e-9)
+}
+
+test "a fold that's a hundredth of a pixel wide is found" {
+  // With a k2 of exactly 0.2, the slope would be (1 - r²)², which just touches zero.
+  dipping = Curve { ..flat, k1: -2.0 / 3.0, k2: 0.2 - 2e-11 }
+  expect find_first(dipping, 1500.0) is some(fold) and fold.panel.is_near(999.995, 1e-4)
+  expect find_first(Curve { ..dipping, k2: 0.2 + 2e-11 }, 1500.0) is none
+}
+
+test "the largest coefficient doesn't hide a fold" {
+  steep = Curve { ..flat, k3: -F64.max_value() }
+  expect find_first(steep, 1500.0) is some(fold) and 3.0e-49 < fold.panel < 3.1e-49
+}
+
+test "the C formula rises at each pixel up to the fold, and is level there" (shape: Shape) {
+  curve = shape.curve()
+  fold = find_first(curve, 1500.0)
+  end = fold?.panel else 1500.0
+
+  var previous = 0.0
+  for step in 1..=1500 {
+    view = OldLens.forward(curve, end * F64(step) / 1500.0)
+    expect view > previous
+    previous = view
+  }
+
+  if fold is not none {
+    expect OldLens.forward(curve, end - 0.01).is_near(OldLens.forward(curve, end + 0.01), 1e-8)
+  }
+}
