@@ -17,6 +17,7 @@ pub data Curve {
 
 pub port OldLens {
   forward(curve: Curve, panel_radius: F64) readonly -> F64
+    guarded claim if panel_radius == 0.0 { result == 0.0 }
 
   // Stops after three guesses, so the answer may be far off, negative or not a number.
   inverse(curve: Curve, view_radius: F64) readonly -> F64
