@@ -1,4 +1,5 @@
-// Curves that the tests share.
+// Curves and headsets that the tests share.
+import ./headset { Distortion, Headset }
 import ./old_lens { Curve }
 
 pub const flat = Curve { focal_length: 1000.0 }
@@ -20,4 +21,11 @@ pub fn Shape.curve(self) -> Curve {
     k2: F64(@k2) / 100.0,
     k3: F64(@k3) / 100.0,
   }
+}
+
+// A headset whose three colors bend alike. Its nearest edge is at 900, and its corner at 1,500.
+pub fn headset_of(curve: Curve) -> Headset {
+  Curve { focal_length, scale, k1, k2, k3 } = curve
+  same = Distortion { scale, k1, k2, k3 }
+  Headset { width: 2400, height: 1800, focal_length, red: same, green: same, blue: same }
 }

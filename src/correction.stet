@@ -1,0 +1,95 @@
+// Builds a table for each color, and recommends the viewing radius that all three can fill.
+import ./folds
+import ./headset { Color, Headset }
+import ./lookup { Table }
+import ./old_lens { Curve, Positive, Ray }
+
+// One color's correction. Its table ends at its fold, or else at the panel's corner.
+pub type Channel {
+  pub readonly color: Color,
+  pub readonly curve: Curve,
+  pub readonly fold: Ray?,
+  pub readonly table: Table,
+}
+  claim if @fold is some(fold) {
+    @table.last().ray.panel == fold.panel and @table.last().target == fold.view
+  }
+
+pub type Obstacle = panel_edge | fold
+
+// How far out a color can be used, and what stops it there.
+pub data Limit { view_radius: F64, color: Color, obstacle: Obstacle }
+
+pub type Correction { pub readonly channels: [Channel; 3], pub readonly usable: Limit }
+  // The usable radius never extends past a detected fold.
+  claim every channel in @channels {
+    if channel.fold is some(fold) { @usable.view_radius <= fold.view }
+  }
+
+  // No color is missing from the usable picture.
+  claim every channel in @channels { @usable.view_radius <= channel.table.last().target }
+
+// 64-bit floats can't hold this color's curve to the tolerance.
+pub data Unsolvable { color: Color }
+
+// The share of a fold's view radius that's usable. Closer to the fold the curve is so level that a
+// small error in a coefficient would put the picture's rim beyond it.
+const usable_share_of_fold = 0.98
+
+pub fn Correction.build(headset: Headset, tolerance: Positive) -> Correction {
+  claim if succeeds {
+    every channel in result.channels { channel.table.tolerance == tolerance }
+  }
+
+  red = Channel.build(headset, :red, tolerance)
+  green = Channel.build(headset, :green, tolerance)
+  blue = Channel.build(headset, :blue, tolerance)
+
+  edge = headset.edge_radius()
+  usable = tighter(tighter(red.limit(edge), green.limit(edge)), blue.limit(edge))
+  Correction { channels: [red, green, blue], usable }
+}
+
+fn Channel.build(headset: Headset, color: Color, tolerance: Positive) -> Channel {
+  // A fold that was detected is never dropped.
+  claim if succeeds {
+    last folds.find_first returned found and identical(found, result.fold)
+  }
+
+  claim if succeeds { result.table.tolerance == tolerance }
+
+  curve = headset.curve(color)
+  corner = Ray.through(curve, headset.corner_radius())
+  if not corner.view.is_finite() { fail Unsolvable { color } }
+
+  fold = folds.find_first(curve, corner.panel)
+  table = Table.build(curve, fold else corner, tolerance) catch lookup.BeyondPrecision(_) {
+    fail Unsolvable { color }
+  }
+
+  Channel { color, curve, fold, table }
+}
+
+fn Channel.limit(self, edge_radius: F64) -> Limit {
+  claim result.view_radius <= @table.last().target
+
+  end = @table.last()
+  limit = if @fold is none {
+    Limit { view_radius: end.target, color: @color, obstacle: :panel_edge }
+  } else {
+    prove end.target * usable_share_of_fold <= end.target by bits
+    Limit { view_radius: end.target * usable_share_of_fold, color: @color, obstacle: :fold }
+  }
+
+  // An edge that's beyond the fold may be seen near the center again, but it's no obstacle.
+  edge = Ray.through(@curve, edge_radius)
+  if edge.panel < end.ray.panel and edge.view < limit.view_radius {
+    return Limit { view_radius: edge.view, color: @color, obstacle: :panel_edge }
+  }
+
+  limit
+}
+
+fn tighter(first: Limit, second: Limit) -> Limit {
+  if second.view_radius < first.view_radius { second } else { first }
+}
