@@ -47,14 +47,14 @@ pub fn Placement.measure(self, flaw: Flaw) -> F64 {
 const survey_steps = 2000
 
 // One version's placements, in even steps from the center to the usable radius.
-pub type Survey { pub readonly version: Version, pub readonly placements: List<Placement> }
+pub type Survey { pub readonly placements: List<Placement> }
 
 pub fn Survey.new(correction: Correction, version: Version) -> Survey {
   placements = List.filled_by(survey_steps + 1, step => {
     place(correction, version, correction.usable.view_radius * (F64(step) / F64(survey_steps)))
   })
 
-  Survey { version, placements }
+  Survey { placements }
 }
 
 // Cuts the picture into rings of equal width, and returns the worst flaw in each, innermost first.
@@ -83,4 +83,11 @@ pub data Comparison { old: Survey, new: Survey }
 
 pub fn compare(correction: Correction) -> Comparison {
   Comparison { old: Survey(correction, :old), new: Survey(correction, :new) }
+}
+
+pub fn Comparison.survey(self, version: Version) -> read Survey {
+  match version {
+    :old => @old
+    :new => @new
+  }
 }

@@ -20,7 +20,7 @@ test "the error is the worst color's, and the fringe is their spread" {
 test "one bad pixel counts in its own ring, and ends the accurate radius" {
   var placements = List.filled_by(survey_steps + 1, step => seen_at(F64(step), [F64(step); 3]))
   placements[1000] = seen_at(1000.0, [1007.0; 3])
-  survey = Survey { version: :old, placements }
+  survey = Survey { placements }
   expect survey.worst_by_ring(:error, 4) == [0.0, 7.0, 0.0, 0.0]
   expect survey.accurate_radius(1.0) == 999.0 and survey.accurate_radius(7.0) == 2000.0
 }

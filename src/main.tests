@@ -1,0 +1,63 @@
+// These tests run the real main on a simulated machine.
+import server/scenarios { CommandResult, run_command, write_file }
+
+const wide: Str = embed "../headsets/wide.json"
+const folding: Str = embed "../headsets/folding.json"
+
+fn with_tool(scene: fn()) {
+  scenarios.run(main, autostart: false, files: [("wide", wide), ("folding", folding)], scene)
+}
+
+const wide_summary = """
+  Usable viewing radius: 1373.4 px (95.4° across), where red meets the panel's edge.
+  The old inverse is within 0.05 px up to 544.5 px.
+
+  Color  Entries  Table covers  Fold
+  red        168     2738.6 px  none
+  green      179     2846.1 px  none
+  blue       196     3104.8 px  none
+
+  The worst in each ring, in pixels:
+  Out to  old error  new error  old fringe  new fringe
+   137.3      0.000      0.033       0.000       0.033
+   274.6      0.000      0.034       0.000       0.027
+   412.0      0.004      0.031       0.002       0.030
+   549.3      0.054      0.037       0.031       0.034
+   686.7      0.473      0.037       0.242       0.034
+   824.0      2.756      0.015       1.287       0.013
+   961.3     11.665      0.015       5.013       0.014
+  1098.7     38.021      0.015      14.983       0.015
+  1236.0     99.349      0.015      35.370       0.014
+  1373.4    214.107      0.014      66.987       0.014
+
+  """
+
+test "the summary of a lens with no fold" with scenarios {
+  with_tool(() => {
+    expect run_command("wide") == CommandResult { stdout: wide_summary }
+  })
+}
+
+test "a fold is reported, and limits the radius" with scenarios {
+  with_tool(() => {
+    summary = run_command("folding --tolerance 0.5").stdout
+    expect summary.contains("1099.6 px (98.4° across), just short of the fold in blue.")
+    expect summary.contains("1122.1 px  at panel radius 1002.4 px")
+    expect summary.contains("within 0.5 px") and summary.contains("lost")
+  })
+}
+
+test "each failure has its message and its exit code" with scenarios {
+  (command, exit_code, message) = each(
+    ("absent", 2, `"absent": no such file or folder`),
+    ("damaged", 2, `damaged: "red.scale": must be above 0`),
+    ("wide -t 0", 2, "--tolerance: must be above 0 (see --help)"),
+    ("wide -t 1e-13", 1, "the red curve can't be solved to this tolerance in 64-bit floats"),
+  )
+
+  with_tool(() => {
+    write_file("damaged", wide.replace("0.994", "-1"))
+    expect run_command(command)
+      == CommandResult { exit_code: u8(exit_code), stderr: "lenswarp: {message}\n" }
+  })
+}
