@@ -1,9 +1,10 @@
-// lenswarp [--tolerance PIXELS] HEADSET
+// lenswarp [--tolerance PIXELS] [--out FOLDER] HEADSET
 import cli
 import io
 import json
-import ./comparison
+import ./comparison { Comparison }
 import ./correction { Correction, Unsolvable }
+import ./exports
 import ./headset { Headset }
 import ./old_lens { Positive }
 import ./report
@@ -12,14 +13,24 @@ import ./report
 data Options {
   headset: cli.File,           // a JSON file that describes the panel and the lens
   tolerance: Positive = 0.05,  // how far from its target a pixel may be seen
+  out: cli.File?,              // where to save the results
 }
 
-Options is cli.Cli { headset as "HEADSET", tolerance as "-t --tolerance PIXELS" }
+Options is cli.Cli {
+  headset as "HEADSET", tolerance as "-t --tolerance PIXELS", out as "-o --out FOLDER"
+}
+
+fn save(folder: Path, built: Correction, compared: Comparison) {
+  io.make_folders(folder)
+  io.save("{folder}/tables.csv", exports.tables(built))
+  io.save("{folder}/placements.csv", exports.placements(compared))
+}
 
 fn run(options: Options) {
   described = Headset.parse(io.read(options.headset.path()))
   built = Correction.build(described, options.tolerance)
   compared = comparison.compare(built)
+  if options.out is some(folder) { save(folder.path(), built, compared) }
   io.write_stdout(report.summary(built, compared, options.tolerance))
 }
 

@@ -1,5 +1,5 @@
 // These tests run the real main on a simulated machine.
-import server/scenarios { CommandResult, run_command, write_file }
+import server/scenarios { CommandResult, read_file, run_command, write_file }
 
 const wide: Str = embed "../headsets/wide.json"
 const folding: Str = embed "../headsets/folding.json"
@@ -59,5 +59,25 @@ test "each failure has its message and its exit code" with scenarios {
     write_file("damaged", wide.replace("0.994", "-1"))
     expect run_command(command)
       == CommandResult { exit_code: u8(exit_code), stderr: "lenswarp: {message}\n" }
+  })
+}
+
+test "--out saves the results, and a run that's refused leaves them alone" with scenarios {
+  with_tool(() => {
+    expect run_command("wide --out results") == CommandResult { stdout: wide_summary }
+    tables = read_file("results/tables.csv")
+    expect tables?.starts_with("color,view_radius,panel_radius\nred,0,0\n") == true
+    expect read_file("results/placements.csv")?.starts_with("version,") == true
+
+    expect run_command("folding --out results -t 1e-13").exit_code == 1
+    expect read_file("results/tables.csv") == tables
+  })
+}
+
+test "a folder that can't be made is reported" with scenarios {
+  with_tool(() => {
+    outcome = run_command("wide --out wide")
+    expect outcome.exit_code == 2 and outcome.stdout == ""
+    expect read_file("wide") == wide
   })
 }
