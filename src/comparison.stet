@@ -9,8 +9,8 @@ pub table Version | title: Str {
 }
 
 pub table Flaw | title: Str {
-  error        | "Pixel error"
-  fringe       | "Color fringe"
+  error        | "pixel error"
+  fringe       | "color fringe"
 }
 
 // The red, green and blue rays of one point of the picture, which should all be seen at `target`.

@@ -6,6 +6,7 @@ import ./comparison { Comparison }
 import ./correction { Correction, Unsolvable }
 import ./exports
 import ./headset { Headset }
+import ./maps
 import ./old_lens { Positive }
 import ./report
 
@@ -13,7 +14,7 @@ import ./report
 data Options {
   headset: cli.File,           // a JSON file that describes the panel and the lens
   tolerance: Positive = 0.05,  // how far from its target a pixel may be seen
-  out: cli.File?,              // where to save the results
+  out: cli.File?,              // where to save tables.csv, placements.csv and maps.svg
 }
 
 Options is cli.Cli {
@@ -24,6 +25,7 @@ fn save(folder: Path, built: Correction, compared: Comparison) {
   io.make_folders(folder)
   io.save("{folder}/tables.csv", exports.tables(built))
   io.save("{folder}/placements.csv", exports.placements(compared))
+  io.save("{folder}/maps.svg", maps.svg(built, compared))
 }
 
 fn run(options: Options) {

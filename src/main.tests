@@ -68,6 +68,7 @@ test "--out saves the results, and a run that's refused leaves them alone" with 
     tables = read_file("results/tables.csv")
     expect tables?.starts_with("color,view_radius,panel_radius\nred,0,0\n") == true
     expect read_file("results/placements.csv")?.starts_with("version,") == true
+    expect read_file("results/maps.svg")?.starts_with("<svg ") == true
 
     expect run_command("folding --out results -t 1e-13").exit_code == 1
     expect read_file("results/tables.csv") == tables
