@@ -52,7 +52,14 @@ pub fn Table.build(curve: Curve, end: Ray, tolerance: Positive) -> Table {
   built
 }
 
-pub fn Table.last(self) -> Entry { @entries[@entries.size - 1] }
+pub fn Table.last(self) -> Entry {
+  // The claims about folds rely on this being the outermost entry.
+  claim every entry in @entries {
+    entry.target <= result.target and entry.ray.panel <= result.ray.panel
+  }
+
+  @entries[@entries.size - 1]
+}
 
 // Returns where to light a pixel so that it's seen at `view_radius`, or none outside the table.
 pub fn Table.panel_radius(self, view_radius: F64) -> F64? {
