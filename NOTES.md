@@ -13,3 +13,17 @@
 4. The usable radius never extends past a detected fold, in any color.
 5. No fold on the panel is missed, even a narrow one.
 6. A pixel that falls between two entries is within tolerance too.
+
+## Other rules
+- A color's table ends at its first fold, or else at the panel's corner. So it can cover more than
+  the usable radius, and a fold beyond the corner isn't reported.
+- The usable radius is the largest view radius that all three colors reach inside the panel's
+  nearest edge, and at most 98% of any fold's view radius.
+- Printed radii are rounded down, so that none names a place past a fold.
+- The versions are compared only inside the usable radius, and "worst" is the worst of 2,000 even
+  steps. The forward formula judges a pixel even if the old inverse put it off the panel.
+- An error or a fringe of a million pixels or more, or one that isn't a number, prints as "lost".
+- A curve is refused if it overflows at the panel's corner, or if the tolerance is under a
+  trillionth of the view radius that its table would cover. A refused run saves nothing.
+- `--out` replaces each of its files whole, but one at a time, so an interrupted run can leave some
+  from the run before.
