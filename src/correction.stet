@@ -11,6 +11,7 @@ pub type Channel {
   pub readonly fold: Ray?,
   pub readonly table: Table,
 }
+  claim identical(@table.curve, @curve)
   claim if @fold is some(fold) {
     @table.last().ray.panel == fold.panel and @table.last().target == fold.view
   }
@@ -21,6 +22,8 @@ pub type Obstacle = panel_edge | fold
 pub data Limit { view_radius: F64, color: Color, obstacle: Obstacle }
 
 pub type Correction { pub readonly channels: [Channel; 3], pub readonly usable: Limit }
+  claim @channels[0].color is :red and @channels[1].color is :green and @channels[2].color is :blue
+
   // The usable radius never extends past a detected fold.
   claim every channel in @channels {
     if channel.fold is some(fold) { @usable.view_radius <= fold.view }
@@ -36,9 +39,16 @@ pub data Unsolvable { color: Color }
 // small error in a coefficient would put the picture's rim beyond it.
 const usable_share_of_fold = 0.98
 
+// The channel has its own color's curve.
+pub spec fn Channel.belongs_to(self, headset: Headset) -> Bool {
+  identical(@curve, headset.curve(@color))
+}
+
 pub fn Correction.build(headset: Headset, tolerance: Positive) -> Correction {
   claim if succeeds {
-    every channel in result.channels { channel.table.tolerance == tolerance }
+    every channel in result.channels {
+      channel.belongs_to(headset) and channel.table.tolerance == tolerance
+    }
   }
 
   red = Channel.build(headset, :red, tolerance)
@@ -56,6 +66,7 @@ fn Channel.build(headset: Headset, color: Color, tolerance: Positive) -> Channel
     last folds.find_first returned found and identical(found, result.fold)
   }
 
+  claim if succeeds { result.color == color and result.belongs_to(headset) }
   claim if succeeds { result.table.tolerance == tolerance }
 
   curve = headset.curve(color)

@@ -24,7 +24,16 @@ pub data Distortion is Json {
 // An unknown field is refused, since a misspelled coefficient would otherwise count as 0.
 pub fn Headset.parse(text: [u8]) -> Headset { json.decode_strict<Headset>(text) }
 
+spec fn Distortion.describes(self, curve: Curve) -> Bool {
+  identical((curve.scale, curve.k1, curve.k2, curve.k3), (@scale, @k1, @k2, @k3))
+}
+
 pub fn Headset.curve(self, color: Color) -> Curve {
+  claim result.focal_length == @focal_length
+  claim if color is :red { @red.describes(result) }
+  claim if color is :green { @green.describes(result) }
+  claim if color is :blue { @blue.describes(result) }
+
   Distortion { scale, k1, k2, k3 } = match color {
     :red => @red
     :green => @green

@@ -6,7 +6,11 @@ import ./solver
 // To be seen at the view radius `target`, a pixel is lit at `ray.panel`.
 pub data Entry { target: F64, ray: Ray }
 
-pub type Table { pub readonly tolerance: Positive, pub readonly entries: List<Entry> }
+pub type Table {
+  pub readonly curve: Curve,
+  pub readonly tolerance: Positive,
+  pub readonly entries: List<Entry>,
+}
   // The center maps to the center.
   claim @entries.size >= 1 and @entries[0].target == 0.0 and @entries[0].ray.panel == 0.0
 
@@ -17,8 +21,9 @@ pub type Table { pub readonly tolerance: Positive, pub readonly entries: List<En
     }
   }
 
-  // Every entry returns to its target through the old forward formula.
+  // Every entry returns to its target through the old forward formula, with this table's curve.
   claim every entry in @entries { entry.ray.view.is_near(entry.target, @tolerance) }
+  claim every entry in @entries { identical(entry.ray.curve, @curve) }
 
 // 64-bit floats can't hold this curve to this tolerance.
 pub data BeyondPrecision {}
@@ -37,7 +42,11 @@ const probe_share = 0.75
 
 // Builds the table from the center out to `end`. The curve mustn't fold before that.
 pub fn Table.build(curve: Curve, end: Ray, tolerance: Positive) -> Table {
-  claim if succeeds { result.tolerance == tolerance }
+  proved require identical(end.curve, curve)
+  claim if succeeds {
+    identical(result.curve, curve) and result.tolerance == tolerance
+  }
+
   claim if succeeds {
     result.last().target == end.view and result.last().ray.panel == end.panel
   }
@@ -47,8 +56,8 @@ pub fn Table.build(curve: Curve, end: Ray, tolerance: Positive) -> Table {
   is_resolvable = end.view.is_finite() and tolerance >= end.view * finest_relative_tolerance
   if not (is_resolvable and center.precedes(outermost)) { fail BeyondPrecision {} }
 
-  var built = Table { tolerance, entries: [center] }
-  built.extend_to(curve, outermost)
+  var built = Table { curve, tolerance, entries: [center] }
+  built.extend_to(outermost)
   built
 }
 
@@ -80,21 +89,23 @@ pub fn Table.panel_radius(self, view_radius: F64) -> F64? {
 }
 
 // Adds `next`, after as many entries as it takes to get there within tolerance.
-fn Table.extend_to(edit self, curve: Curve, next: Entry) {
+fn Table.extend_to(edit self, next: Entry) {
   proved require @last().precedes(next) and next.ray.view.is_near(next.target, @tolerance)
-  claim @tolerance == old @tolerance
+  proved require identical(next.ray.curve, @curve)
+  claim identical(@curve, old @curve) and @tolerance == old @tolerance
   claim if succeeds { identical(@last(), next) }
 
   previous = @last()
-  if can_interpolate(curve, previous, next, @tolerance) { return @entries.push(next) }
+  if can_interpolate(@curve, previous, next, @tolerance) { return @entries.push(next) }
 
-  @extend_to(curve, entry_between(curve, previous, next, @tolerance))
-  @extend_to(curve, next)
+  @extend_to(entry_between(@curve, previous, next, @tolerance))
+  @extend_to(next)
 }
 
 fn entry_between(curve: Curve, inner: Entry, outer: Entry, tolerance: Positive) -> Entry {
   claim if succeeds { inner.precedes(result) and result.precedes(outer) }
   claim if succeeds { result.ray.view.is_near(result.target, tolerance) }
+  claim if succeeds { identical(result.ray.curve, curve) }
 
   target = interpolate(inner.target, outer.target, 0.5)
   if not (inner.target < target < outer.target) { fail BeyondPrecision {} }

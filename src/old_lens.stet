@@ -24,13 +24,17 @@ pub port OldLens {
 }
 
 // A lit pixel, and where it's seen. Only `Ray.through` makes one, so `view` always comes from the
-// old forward formula.
-pub type Ray { pub readonly panel: F64, pub readonly view: F64 }
+// old forward formula, with `curve`.
+pub type Ray {
+  pub readonly curve: ProofOnly<Curve>,
+  pub readonly panel: F64,
+  pub readonly view: F64,
+}
 
 pub fn Ray.through(curve: Curve, panel: F64) -> Ray {
-  claim identical(result.panel, panel)
+  claim identical(result.curve, curve) and identical(result.panel, panel)
   claim last OldLens.forward(asked_curve, asked_panel) returned view
     and identical((asked_curve, asked_panel, view), (curve, panel, result.view))
 
-  Ray { panel, view: OldLens.forward(curve, panel) }
+  Ray { curve: proof_only(curve), panel, view: OldLens.forward(curve, panel) }
 }

@@ -6,6 +6,7 @@ import ./old_lens { Curve, Ray }
 pub fn solve(curve: Curve, target: F64, inner: Ray, outer: Ray, precision: F64) -> Ray? {
   claim if result is some(ray) { inner.panel < ray.panel < outer.panel }
   claim if result is some(ray) { ray.view.is_near(target, precision) }
+  claim if result is some(ray) { identical(ray.curve, curve) }
 
   var low = inner, high = outer, tries_secant = true
   loop {
