@@ -44,7 +44,20 @@ pub spec fn Channel.belongs_to(self, headset: Headset) -> Bool {
   identical(@curve, headset.curve(@color))
 }
 
+// The channel's fold is what a search of its curve found, out to `panel_radius`. If that found
+// nothing, the table goes just as far as the search did.
+pub spec fn Channel.was_searched_to(self, panel_radius: F64) -> Bool {
+  (@fold is not none or @table.last().ray.panel == panel_radius)
+    and any folds.find_first(curve, radius) returned found {
+      identical((curve, radius, found), (@curve, panel_radius, @fold))
+    }
+}
+
 pub fn Correction.build(headset: Headset, tolerance: Positive) -> Correction {
+  claim if succeeds {
+    every channel in result.channels { channel.was_searched_to(headset.corner_radius()) }
+  }
+
   claim if succeeds {
     every channel in result.channels {
       channel.belongs_to(headset) and channel.table.tolerance == tolerance
@@ -61,12 +74,8 @@ pub fn Correction.build(headset: Headset, tolerance: Positive) -> Correction {
 }
 
 fn Channel.build(headset: Headset, color: Color, tolerance: Positive) -> Channel {
-  // A fold that was detected is never dropped.
-  claim if succeeds {
-    last folds.find_first returned found and identical(found, result.fold)
-  }
-
   claim if succeeds { result.color == color and result.belongs_to(headset) }
+  claim if succeeds { result.was_searched_to(headset.corner_radius()) }
   claim if succeeds { result.table.tolerance == tolerance }
 
   curve = headset.curve(color)

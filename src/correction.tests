@@ -2,6 +2,11 @@ import ./headset { Distortion }
 import ./old_lens { OldLens }
 import ./samples { Shape, flat, folding, headset_of }
 
+// With a focal length of 1,000, this folds at `panel_radius`, which is seen two thirds as far out.
+fn folding_at(panel_radius: F64) -> Distortion {
+  Distortion { k1: -1.0 / (3.0 * (panel_radius / 1000.0).powi(2)) }
+}
+
 test "with no fold, the color that's magnified least meets the panel's edge first" {
   correction =
     Correction.build(Headset { ..headset_of(flat), green: Distortion { scale: 0.5 } }, 0.05)
@@ -22,6 +27,22 @@ test "a fold just outside the edge keeps its margin, and one far outside is no o
   narrow = Headset { ..headset_of(folding), height: 1200 }
   usable = Correction.build(narrow, 0.05).usable
   expect usable.obstacle == :panel_edge and usable.view_radius.is_near(528.0, 1e-9)
+}
+
+test "a fold in the corner's last pixel ends its own color's table, and one beyond it doesn't" {
+  (width, height) = each((2400, 1800), (1800, 2400))
+  inside = folding_at(1499.999)
+  beyond = folding_at(1500.001)
+  folded = each(Color.all)
+  [red, green, blue] = Color.all.map(color => if color == folded { inside } else { beyond })
+    else panic("there are three colors")
+
+  headset = Headset { width, height, focal_length: 1000.0, red, green, blue }
+  for channel in Correction.build(headset, 2.0).channels {
+    expect (channel.fold is not none) == (channel.color == folded)
+    end = if channel.color == folded { 1499.999 } else { 1500.0 }
+    expect channel.table.last().ray.panel.is_near(end, 1e-9)
+  }
 }
 
 test "a curve that overflows is refused by its color" {

@@ -5,6 +5,8 @@ import ./polynomial
 
 // Returns the fold nearest the center, if there's one within `panel_radius`.
 pub fn find_first(curve: Curve, panel_radius: F64) -> Ray? {
+  claim if result is some(fold) { identical(fold.curve, curve) }
+
   // This is the derivative of legacy/lens.c's formula, as a polynomial in (radius / focal length)².
   // Only its sign matters, so it's scaled down to where it and its own derivatives can't have an
   // infinite coefficient.
