@@ -44,6 +44,22 @@ pub fn Headset.curve(self, color: Color) -> Curve {
 }
 
 // The panel radius of the nearest edge.
-pub fn Headset.edge_radius(self) -> F64 { F64(min(@width, @height)) / 2.0 }
+pub fn Headset.edge_radius(self) -> F64 {
+  // A circle of this radius fits on the panel both ways, and touches two of its edges.
+  claim result <= F64(@width) / 2.0 and result <= F64(@height) / 2.0
+  claim result == F64(@width) / 2.0 or result == F64(@height) / 2.0
 
-pub fn Headset.corner_radius(self) -> F64 { F64(@width).hypot(F64(@height)) / 2.0 }
+  F64(min(@width, @height)) / 2.0
+}
+
+pub fn Headset.corner_radius(self) -> F64 {
+  // It's half the diagonal, apart from rounding.
+  claim result > 0.0
+  claim {
+    squared = (F64(@width) / 2.0).powi(2) + (F64(@height) / 2.0).powi(2)
+    (result * result).is_near(squared, squared * 1e-14)
+  }
+
+  (width, height) = (F64(@width), F64(@height))
+  (width * width + height * height).sqrt() / 2.0
+}

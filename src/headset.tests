@@ -9,6 +9,11 @@ test "each color gets its own curve" {
   expect headset.edge_radius() == 300.0 and headset.corner_radius() == 500.0
 }
 
+test "the nearest edge is a side if the panel is taller than it's wide" {
+  (width, height) = each((601, 800), (800, 601), (601, 601))
+  expect Headset { ..Headset.parse(example), width, height }.edge_radius() == 300.5
+}
+
 test "a number out of range, or an unknown or missing field, is refused" {
   (right, wrong) = each(
     ("800", "0"),
