@@ -8,13 +8,16 @@ import ./old_lens { Curve, Positive, Ray }
 pub type Channel {
   pub readonly color: Color,
   pub readonly curve: Curve,
+  pub readonly edge: Ray,  // It's lit at the panel's nearest edge.
   pub readonly fold: Ray?,
   pub readonly table: Table,
 }
-  claim identical(@table.curve, @curve)
+  claim identical(@table.curve, @curve) and identical(@edge.curve, @curve)
   claim if @fold is some(fold) {
     @table.last().ray.panel == fold.panel and @table.last().target == fold.view
   }
+
+  claim if @fold is none { @edge.panel < @table.last().ray.panel }
 
 pub type Obstacle = panel_edge | fold
 
@@ -32,6 +35,33 @@ pub type Correction { pub readonly channels: [Channel; 3], pub readonly usable: 
   // No color is missing from the usable picture.
   claim every channel in @channels { @usable.view_radius <= channel.table.last().target }
 
+  // Every color allows the usable radius, and it couldn't be larger: the color that it names is
+  // stopped just there, by the obstacle that it names.
+  claim every channel in @channels { channel.allows(@usable.view_radius) }
+  claim @channels[Int(@usable.color)].is_stopped_by(@usable.obstacle, @usable.view_radius)
+
+// The rule for the usable radius in NOTES.md. The 98% is written out, so that these don't share a
+// slip with the code. "Not beyond" is for a C formula whose answer at the edge isn't a number.
+pub spec fn Channel.allows(self, view_radius: F64) -> Bool {
+  view_radius <= @table.last().target
+    and (if @fold is some(fold) { view_radius <= fold.view * 0.98 })
+    and (if @reaches_edge() { not (view_radius > @edge.view) })
+}
+
+// A table with no fold ends at the corner, which only comes first if the C formula sees it no
+// further out than the edge.
+pub spec fn Channel.is_stopped_by(self, obstacle: Obstacle, view_radius: F64) -> Bool {
+  match obstacle {
+    :fold => @fold is some(fold) and view_radius == fold.view * 0.98
+    :panel_edge => (@reaches_edge() and view_radius == @edge.view)
+      or (@fold is none and view_radius == @table.last().target)
+  }
+}
+
+pub spec fn Channel.reaches_edge(self) -> Bool {
+  if @fold is some(fold) { @edge.panel < fold.panel } else { true }
+}
+
 // 64-bit floats can't hold this color's curve to the tolerance.
 pub data Unsolvable { color: Color }
 
@@ -39,9 +69,9 @@ pub data Unsolvable { color: Color }
 // small error in a coefficient would put the picture's rim beyond it.
 const usable_share_of_fold = 0.98
 
-// The channel has its own color's curve.
+// The channel has its own color's curve, and this panel's edge.
 pub spec fn Channel.belongs_to(self, headset: Headset) -> Bool {
-  identical(@curve, headset.curve(@color))
+  identical(@curve, headset.curve(@color)) and @edge.panel == headset.edge_radius()
 }
 
 // The channel's fold is what a search of its curve found, out to `panel_radius`. If that found
@@ -68,8 +98,7 @@ pub fn Correction.build(headset: Headset, tolerance: Positive) -> Correction {
   green = Channel.build(headset, :green, tolerance)
   blue = Channel.build(headset, :blue, tolerance)
 
-  edge = headset.edge_radius()
-  usable = tighter(tighter(red.limit(edge), green.limit(edge)), blue.limit(edge))
+  usable = tighter(tighter(red.limit(), green.limit()), blue.limit())
   Correction { channels: [red, green, blue], usable }
 }
 
@@ -87,11 +116,12 @@ fn Channel.build(headset: Headset, color: Color, tolerance: Positive) -> Channel
     fail Unsolvable { color }
   }
 
-  Channel { color, curve, fold, table }
+  Channel { color, curve, edge: Ray.through(curve, headset.edge_radius()), fold, table }
 }
 
-fn Channel.limit(self, edge_radius: F64) -> Limit {
-  claim result.view_radius <= @table.last().target
+fn Channel.limit(self) -> Limit {
+  claim result.color == @color and @allows(result.view_radius)
+  claim @is_stopped_by(result.obstacle, result.view_radius)
 
   end = @table.last()
   limit = if @fold is none {
@@ -102,9 +132,8 @@ fn Channel.limit(self, edge_radius: F64) -> Limit {
   }
 
   // An edge that's beyond the fold may be seen near the center again, but it's no obstacle.
-  edge = Ray.through(@curve, edge_radius)
-  if edge.panel < end.ray.panel and edge.view < limit.view_radius {
-    return Limit { view_radius: edge.view, color: @color, obstacle: :panel_edge }
+  if @edge.panel < end.ray.panel and @edge.view < limit.view_radius {
+    return Limit { view_radius: @edge.view, color: @color, obstacle: :panel_edge }
   }
 
   limit

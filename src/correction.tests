@@ -29,6 +29,20 @@ test "a fold just outside the edge keeps its margin, and one far outside is no o
   expect usable.obstacle == :panel_edge and usable.view_radius.is_near(528.0, 1e-9)
 }
 
+test "the nearer of the edge and the fold's margin sets the radius, on a wide or a tall panel" {
+  // The margin is at 1,960 / 3. An edge at 882 is seen just inside that, and one at 883 outside.
+  (short_side, radius, obstacle) = each(
+    (1, 0.499999958333, Obstacle.panel_edge),
+    (1764, 653.290344, Obstacle.panel_edge),
+    (1766, 1960.0 / 3.0, Obstacle.fold),
+    (2000, 1960.0 / 3.0, Obstacle.fold),
+  )
+
+  (width, height) = each((2400, short_side), (short_side, 2400))
+  usable = Correction.build(Headset { ..headset_of(folding), width, height }, 2.0).usable
+  expect usable.obstacle == obstacle and usable.view_radius.is_near(radius, 1e-9)
+}
+
 test "a fold in the corner's last pixel ends its own color's table, and one beyond it doesn't" {
   (width, height) = each((2400, 1800), (1800, 2400))
   inside = folding_at(1499.999)

@@ -53,8 +53,9 @@ pub fn Headset.edge_radius(self) -> F64 {
 }
 
 pub fn Headset.corner_radius(self) -> F64 {
+  claim result > @edge_radius()
+
   // It's half the diagonal, apart from rounding.
-  claim result > 0.0
   claim {
     squared = (F64(@width) / 2.0).powi(2) + (F64(@height) / 2.0).powi(2)
     (result * result).is_near(squared, squared * 1e-14)
