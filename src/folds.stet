@@ -8,9 +8,10 @@ pub fn find_first(curve: Curve, panel_radius: F64) -> Ray? {
   claim if result is some(fold) { identical(fold.curve, curve) }
 
   // This is the derivative of legacy/lens.c's formula, as a polynomial in (radius / focal length)².
-  // Only its sign matters, so it's scaled down to where it and its own derivatives can't have an
-  // infinite coefficient.
-  unit = 1.0 / 64.0
+  // Only its sign matters, so it's scaled down if it or its own derivatives could have an infinite
+  // coefficient. Otherwise it's left alone, since a tiny coefficient would lose its digits.
+  could_overflow = [curve.k1, curve.k2, curve.k3].any(k => k.abs() > F64.max_value() / 64.0)
+  unit = if could_overflow { 1.0 / 64.0 } else { 1.0 }
   slope = [unit, 3.0 * unit * curve.k1, 5.0 * unit * curve.k2, 7.0 * unit * curve.k3]
 
   end = (panel_radius / curve.focal_length).powi(2)

@@ -24,6 +24,14 @@ test "the largest coefficient doesn't hide a fold" {
   expect find_first(steep, 1500.0) is some(fold) and 3.0e-49 < fold.panel < 3.1e-49
 }
 
+test "the smallest coefficients don't hide a fold, or move it" {
+  // k3 is a multiple of the smallest float, 2^-1074, which the focal length makes up for.
+  multiple = each(1.0, 5.0, 100.0)
+  curve = Curve { focal_length: 1000.0 / 2.0.powi(179), k3: -multiple * F64.from_bits(1) }
+  expect find_first(curve, 1500.0) is some(fold)
+    and fold.panel.is_near(1000.0 / (7.0 * multiple).pow(1.0 / 6.0), 1e-9)
+}
+
 test "the C formula rises at each pixel up to the fold, and is level there" (shape: Shape) {
   curve = shape.curve()
   fold = find_first(curve, 1500.0)
