@@ -1,6 +1,7 @@
 import ./comparison { compare }
-import ./headset { Distortion, Headset }
-import ./samples { flat, folding, headset_of }
+import ./headset { Color, Distortion, Headset }
+import ./old_lens { OldLens }
+import ./samples { flat, folding, fringing, headset_of }
 
 data Row { color: Text, view_radius: F64, panel_radius: F64 }
 Row is csv.Csv
@@ -26,4 +27,43 @@ test "placements run from the center to the rim, for each version" {
   expect lines.size == 4003
   expect lines[1] == "old,0,0,0,0,0,0" and lines[2001] == "old,900,900,450,225,0,0"
   expect lines[2002] == "new,0,0,0,0,0,0" and lines[4002] == "new,900,900,450,225,0,0"
+}
+
+data PlacementRow {
+  version: Text,
+  view_radius: F64,
+  red: F64,
+  green: F64,
+  blue: F64,
+  error: F64,
+  fringe: F64,
+}
+
+PlacementRow is csv.Csv
+
+test "each row has its own version's pixels, and their error and fringe" {
+  built = Correction.build(fringing, 0.05)
+  rows = csv.decode<PlacementRow>(placements(compare(built)), ',')
+  expect rows.size == 4002
+  for at, row in rows {
+    target = row.view_radius
+    expect row.version == if at <= 2000 { "old" } else { "new" }
+    expect target.is_near(built.usable.view_radius * F64(at % 2001) / 2000.0, 1e-9)
+
+    lit = [row.red, row.green, row.blue]
+    for color in Color.all {
+      if row.version == "old" {
+        expect lit[Int(color)] == OldLens.inverse(fringing.curve(color), target)
+      } else {
+        expect lit[Int(color)] == built.channels[Int(color)].table.panel_radius(target)
+      }
+    }
+
+    seen = Color.all.map(color => OldLens.forward(fringing.curve(color), lit[Int(color)]))
+    expect row.error == seen.map(view => (view - target).abs()).max()
+    expect row.fringe == seen.flat_map(view => seen.map(other => view - other)).max()
+  }
+
+  (old_rim, new_rim) = (rows[2000], rows[4001])
+  expect old_rim.error > old_rim.fringe > 10.0 and new_rim.error <= 0.05
 }

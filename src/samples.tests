@@ -29,3 +29,10 @@ pub fn headset_of(curve: Curve) -> Headset {
   same = Distortion { scale, k1, k2, k3 }
   Headset { width: 2400, height: 1800, focal_length, red: same, green: same, blue: same }
 }
+
+// Each color bends differently, so no two versions, colors or flaws can be mistaken for each other.
+pub const fringing = Headset {
+  ..headset_of(pincushion),
+  red: Distortion { scale: 0.99, k1: 0.2, k2: 0.22 },
+  blue: Distortion { scale: 1.02, k1: 0.25, k2: 0.26 },
+}
