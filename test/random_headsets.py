@@ -1,0 +1,59 @@
+#!/usr/bin/env python3
+"""Runs the built program on random headsets, and checks their folds, tables and usable radii."""
+import collections
+import math
+import random
+import re
+
+from model import COLORS, check_entries, corner_radius, first_fold, run, usable_limit
+
+
+def random_headset(rng):
+    headset = {side: round(4000 ** rng.random() ** 0.25) for side in ("width", "height")}
+
+    # The focal length may be extreme, and the coefficients then make up for it.
+    reach = 10.0 ** rng.choice([0, 0, rng.uniform(-50, 50), -51, 53.5])
+    headset["focal_length"] = corner_radius(headset) / reach
+    strength = rng.choice([0.1, 0.5, 3])
+    for color in COLORS:
+        curve = {f"k{n}": rng.uniform(-strength, strength) / reach**n / reach**n for n in (1, 2, 3)}
+        headset[color] = {"scale": rng.uniform(0.5, 1.5), **curve}
+    return headset
+
+
+def is_rounded_down(text, radius):
+    return radius - 0.1 - 1e-6 < float(text) <= radius + 1e-6
+
+
+def check_run(headset, tolerance):
+    """Returns the words for what stops the usable radius."""
+    summary = run(headset, tolerance)
+    folds = {color: first_fold(headset, color) for color in COLORS}
+    for color, fold in folds.items():
+        last_view, last_panel = check_entries(headset, color, tolerance)
+        assert math.isclose(last_panel, fold or corner_radius(headset), rel_tol=1e-9), color
+
+        row = re.search(rf"^{color} +\d+ +(\S+) px +(?:none|at panel radius (\S+) px)$", summary, re.M)
+        assert is_rounded_down(row[1], last_view), color
+        assert row[2] is None if fold is None else is_rounded_down(row[2], fold), color
+
+    radius, reason = usable_limit(headset, folds)
+    printed = re.match(r"Usable viewing radius: (\S+) px \(.*\), (.*)\.", summary)
+    assert is_rounded_down(printed[1], radius) and printed[2] == reason, (radius, reason)
+    return reason
+
+
+rng = random.Random(1)
+kinds = collections.Counter()
+for _ in range(120):
+    headset = random_headset(rng)
+    tolerance = corner_radius(headset) * 10 ** rng.uniform(-4.5, 0)
+    try:
+        reason = check_run(headset, tolerance)
+    except Exception:
+        print(f"with a tolerance of {tolerance} on {headset}")
+        raise
+    kinds[headset["width"] < headset["height"], "fold" in reason] += 1
+
+# Both wide and tall panels were stopped by both kinds of obstacle.
+assert len(kinds) == 4 and min(kinds.values()) >= 5, kinds
