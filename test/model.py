@@ -94,14 +94,17 @@ def usable_limit(headset, folds):
     return min(limits)
 
 
-def check_entries(headset, color, tolerance):
-    """Checks the rules for a color's saved table, and returns its last entry."""
-    entries = [
+def saved_entries(color):
+    return [
         (float(row["view_radius"]), float(row["panel_radius"]))
         for row in saved_rows("tables.csv")
         if row["color"] == color
     ]
 
+
+def check_entries(headset, color, tolerance):
+    """Checks the rules for a color's saved table, and returns its last entry."""
+    entries = saved_entries(color)
     assert entries[0] == (0, 0)
     for (view, panel), (next_view, next_panel) in zip(entries, entries[1:]):
         assert view < next_view and panel < next_panel, (color, view)
