@@ -4,5 +4,6 @@ stet 55 sha384:26ddffcae810c9e652173bd82c143449b901fbec22662ef3d37be99e9c436ea6b
 limits src/main.stet
   may read $1
   may edit $--out
+  nobody may use src/old_lens.OldLens.implement  // Only the C module answers it.
 
 foreign src/old_lens sandboxed

@@ -29,6 +29,18 @@ fn save(folder: Path, built: Correction, compared: Comparison) {
 }
 
 fn run(options: Options) {
+  // The tables are for the headset that was read, and the tolerance that was asked for.
+  claim before Correction.build(given, tolerance) {
+    tolerance == options.tolerance
+      and last Headset.parse returned parsed
+      and identical(parsed, given)
+  }
+
+  // A refused run saves nothing.
+  claim before io.make_folders(_) { Correction.build returned _ }
+  claim before io.save(_) { Correction.build returned _ }
+  claim never uses files except [files.read, io.make_folders, io.save]
+
   described = Headset.parse(io.read(options.headset.path()))
   built = Correction.build(described, options.tolerance)
   compared = comparison.compare(built)
