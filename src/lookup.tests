@@ -38,6 +38,29 @@ test "an S-shaped curve isn't taken for straight because its middle is on the ch
     and OldLens.forward(curve, radius).is_near(250.0, 0.05)
 }
 
+// Returns a curve that weaves around its chord from 0 to 1,000, and crosses it at these shares of
+// the way.
+fn weaving(first: F64, second: F64) -> Curve {
+  (a, b) = (first * first, second * second)
+  Curve { ..flat, k1: (a * b + a + b) / 10.0, k2: -(a + b + 1.0) / 10.0, k3: 0.1 }
+}
+
+test "the probes refuse a span whose worst pixel is just out of tolerance, wherever that is" {
+  curve = weaving(F64(each(0..=12)) / 12.0, F64(each(0..=12)) / 12.0)
+  end = Ray.through(curve, 1000.0)
+
+  var worst = 0.0
+  for step in 1..200 {
+    share = F64(step) / 200.0
+    worst = max(worst, (OldLens.forward(curve, 1000.0 * share) - end.view * share).abs())
+  }
+
+  inner = Entry { target: 0.0, ray: Ray.through(curve, 0.0) }
+  outer = Entry { target: end.view, ray: end }
+  expect not can_interpolate(curve, inner, outer, worst * 0.9999)
+  expect can_interpolate(curve, inner, outer, worst * 2.0)
+}
+
 table Strictness | tolerance: Positive {
   loose          | 20.0
   usual          | 0.05
