@@ -78,6 +78,12 @@ def check_rings(version, summary):
             assert shows_flaw(row[column], worst), (header[column], row)
 
 
+def check_accurate_radius(old, summary, tolerance):
+    first_miss = next(step for step, error in enumerate(old.flaws["error"]) if error > tolerance)
+    radius = math.floor(old.targets[first_miss - 1] * 10) / 10
+    assert f"The old inverse is within {tolerance} px up to {radius} px." in summary, radius
+
+
 def check_heat_map(version, flaw, disc, legend):
     """Reads the map as a person would, by what's painted last at each radius and by the legend."""
     for ring, worst in enumerate(version.worst_by_ring(flaw, DISC_RADIUS)):
@@ -121,9 +127,9 @@ def check_maps(version):
     check_test_pattern(version, discs[f"{title}: test pattern"])
 
 
-for sample in ("wide.json", "folding.json"):
+for sample, tolerance in (("wide.json", 0.5), ("folding.json", 0.05)):
     headset = json.loads((HEADSETS / sample).read_text())
-    summary = run(headset, 0.05)
+    summary = run(headset, tolerance)
     rows = list(saved_rows("placements.csv"))
     rim = float(rows[-1]["view_radius"])
     assert summary.startswith(f"Usable viewing radius: {math.floor(rim * 10) / 10} px")
@@ -132,3 +138,5 @@ for sample in ("wide.json", "folding.json"):
         check_placements(version, [row for row in rows if row["version"] == name])
         check_rings(version, summary)
         check_maps(version)
+        if name == "old":
+            check_accurate_radius(version, summary, tolerance)
