@@ -61,24 +61,46 @@ See [headsets/wide.json](headsets/wide.json). `width` and `height` are one eye's
     view radius = panel radius × scale × (1 + k1 r² + k2 r⁴ + k3 r⁶)
 
 ## What's proved, checked and tested
-**Proved,** for every run that builds its tables, whatever the C code returns:
+**Proved,** for every run that builds its tables, whatever numbers the C code returns:
 - The center maps to the center.
-- The usable radius never extends past a detected fold, and all three tables cover it.
+- Each table is solved on its own color's curve from the headset, to the tolerance that was asked
+  for.
+- Each color's own curve is searched for folds, out to the panel's corner. Its table ends at the
+  fold that the search reports, or else at the corner. The search itself is only tested.
 - No entry, and no lookup, lights a pixel past its color's detected fold.
+- The usable radius never extends past a detected fold, and all three tables cover it.
+- The usable radius is at most 98% of each detected fold's view radius. Nor is it beyond where any
+  color sees the panel's nearest edge, unless that color folds first.
+- No larger radius keeps to those limits, and the color and obstacle that come with it are the ones
+  that stop it.
+
+It's also proved that nothing is saved until all three tables are built.
 
 **Checked on every run,** with a proof that no entry gets into a table without passing:
 - Both columns of a table are strictly increasing.
-- The C forward formula's answer for each entry is within tolerance of the entry's target.
+- The C forward formula's answer for each entry, with that color's curve, is within tolerance of the
+  entry's target.
 
 The C formula is also checked to see the center at the center.
 
+The proofs start from the headset once it's parsed, and stop at the tables and the radius in memory.
+
 **Only tested:**
-- That the tables do get built, each from its own color's curve.
-- That every fold is detected, and that the usable radius is on the panel and no smaller than it
-  should be.
+- That the headset file is read correctly, and that the tables do get built.
+- That the search detects every fold, and in the right place. The narrowest one tested is 0.002
+  pixels wide. One of about 0.00001 pixels can be lost in rounding.
 - That the pixels between entries are within tolerance.
 - The C code, the comparison, and all that's printed or saved.
 
-test/saved_tables.py checks the built program's tables against a separate copy of the formula, and
-slow/finest_tolerance.sh does that for the largest ones. Those have two million entries and take
-about 80 seconds to build, where the default tolerance takes under a tenth of a second.
+These scripts check the built program against test/model.py, which has a separate copy of the
+formula, and counts folds in exact fractions:
+
+| Script | What it checks |
+|-|-|
+| test/saved_tables.py | The sample headsets' tables |
+| test/random_headsets.py | The folds, tables and usable radius of 120 random headsets, wide and tall |
+| test/saved_comparison.py | Each row of placements.csv, each printed error and fringe, and each disc of maps.svg |
+| slow/finest_tolerance.sh | The largest tables |
+
+The largest tables have two million entries and take about 80 seconds to build, where the default
+tolerance takes under a tenth of a second.
