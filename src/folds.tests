@@ -1,4 +1,3 @@
-import arrays
 import ./old_lens { OldLens }
 import ./samples { Shape, flat, folding, pincushion }
 
@@ -57,7 +56,8 @@ test "the C formula rises at each pixel up to the fold, and is level there" (sha
 
 // Returns a curve whose slope is (1 - r²/a²)(1 - r²/b²)(1 - r²/c²), for these three panel radii.
 fn level_at(radii: [F64; 3]) -> Curve {
-  [a, b, c] = arrays.map(radii, radius => (flat.focal_length / radius).powi(2))
+  [a, b, c] =
+    radii.map(radius => (flat.focal_length / radius).powi(2)) else panic("there are three radii")
   Curve { ..flat, k1: -(a + b + c) / 3.0, k2: (a * b + b * c + c * a) / 5.0, k3: -a * b * c / 7.0 }
 }
 
