@@ -87,3 +87,9 @@ test "each color can draw the usable rim, on the panel and before its fold" (
     expect 0.0 < rim <= OldLens.forward(shape.curve(), last_pixel)
   }
 }
+
+test "a fold where the slope only just reaches zero limits the radius" {
+  // The slope is (1 - 1.86 r²)², and as floats it dips below zero. That's seen at 391.059.
+  usable = Correction.build(headset_of(Curve { ..flat, k1: -1.24, k2: 0.69192 }), 0.05).usable
+  expect usable.obstacle == :fold and usable.view_radius.is_near(391.059 * 0.98, 0.001)
+}
