@@ -18,6 +18,8 @@
 6. A pixel that falls between two entries is within tolerance too.
 
 ## Other rules
+- A curve counts as folded where 64-bit floats can't tell its slope from zero, even if it rises
+  again afterward.
 - A color's table ends at its first fold, or else at the panel's corner. So it can cover more than
   the usable radius, and a fold beyond the corner isn't reported.
 - The usable radius is the largest view radius that all three colors reach inside the panel's

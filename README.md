@@ -87,8 +87,8 @@ The proofs start from the headset once it's parsed, and stop at the tables and t
 
 **Only tested:**
 - That the headset file is read correctly, and that the tables do get built.
-- That the search detects every fold, and in the right place. The narrowest one tested is 0.002
-  pixels wide. One of about 0.00001 pixels can be lost in rounding.
+- That the search detects every fold, and in the right place, even where the slope only just reaches
+  zero.
 - That the pixels between entries are within tolerance.
 - The C code, the comparison, and all that's printed or saved.
 
@@ -99,6 +99,7 @@ formula, and counts folds in exact fractions:
 |-|-|
 | test/saved_tables.py | The sample headsets' tables |
 | test/random_headsets.py | The folds, tables and usable radius of 120 random headsets, wide and tall |
+| test/grazing_folds.py | Where the tables end, for 180 random curves that only just fold, or nearly do |
 | test/saved_comparison.py | Each row of placements.csv, each printed error and fringe, and each disc of maps.svg |
 | slow/finest_tolerance.sh | The largest tables |
 
