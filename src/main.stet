@@ -21,6 +21,16 @@ Options is cli.Cli {
   headset as "HEADSET", tolerance as "-t --tolerance PIXELS", out as "-o --out FOLDER"
 }
 
+// A refused run saves nothing.
+claim before io.make_folders(_) { Correction.build returned _ }
+claim before io.save(_) { Correction.build returned _ }
+claim never uses files except [files.read, io.make_folders, io.save]
+
+// Nothing is saved over a file that was read.
+claim before io.save(output) {
+  every io.read(input) returned _ { io.is_same_file(output, input) returned false }
+}
+
 fn save(folder: Path, built: Correction, compared: Comparison) {
   io.make_folders(folder)
   io.save("{folder}/tables.csv", exports.tables(built))
@@ -35,11 +45,6 @@ fn run(options: Options) {
       and last Headset.parse returned parsed
       and identical(parsed, given)
   }
-
-  // A refused run saves nothing.
-  claim before io.make_folders(_) { Correction.build returned _ }
-  claim before io.save(_) { Correction.build returned _ }
-  claim never uses files except [files.read, io.make_folders, io.save]
 
   described = Headset.parse(io.read(options.headset.path()))
   built = Correction.build(described, options.tolerance)
