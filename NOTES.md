@@ -16,6 +16,7 @@
 4. The usable radius never extends past a detected fold, in any color.
 5. No fold on the panel is missed, even a narrow one.
 6. A pixel that falls between two entries is within tolerance too.
+7. The headset file is never replaced.
 
 ## Other rules
 - A curve counts as folded where 64-bit floats can't tell its slope from zero, even if it rises

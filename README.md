@@ -50,7 +50,8 @@ inverse. `--tolerance` is the largest error that the tables may have, 0.05 by de
 | maps.svg | For each version, a map of the errors, a map of the fringes, and a test pattern as the eye sees it |
 
 It exits with 1 if 64-bit floats can't solve a curve to the tolerance, and with 2 for a wrong
-option, a wrong headset file, or a file that can't be read or saved.
+option, a wrong headset file, a file that can't be read or saved, or an `--out` that would replace
+the headset file.
 
 ## The headset file
 See [headsets/wide.json](headsets/wide.json). `width` and `height` are one eye's panel, and
@@ -74,7 +75,8 @@ See [headsets/wide.json](headsets/wide.json). `width` and `height` are one eye's
 - No larger radius keeps to those limits, and the color and obstacle that come with it are the ones
   that stop it.
 
-It's also proved that nothing is saved until all three tables are built.
+It's also proved that nothing is saved until all three tables are built, and that each file is
+checked not to be the headset file before it's saved.
 
 **Checked on every run,** with a proof that no entry gets into a table without passing:
 - Both columns of a table are strictly increasing.

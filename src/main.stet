@@ -21,7 +21,7 @@ Options is cli.Cli {
   headset as "HEADSET", tolerance as "-t --tolerance PIXELS", out as "-o --out FOLDER"
 }
 
-// A refused run saves nothing.
+// Nothing is saved until the tables are built.
 claim before io.make_folders(_) { Correction.build returned _ }
 claim before io.save(_) { Correction.build returned _ }
 claim never uses files except [files.read, io.make_folders, io.save]
@@ -31,11 +31,22 @@ claim before io.save(output) {
   every io.read(input) returned _ { io.is_same_file(output, input) returned false }
 }
 
-fn save(folder: Path, built: Correction, compared: Comparison) {
+data ReplacesHeadset {}
+
+fn save(folder: Path, headset_file: Path, built: Correction, compared: Comparison) {
+  tables_file: Path = "{folder}/tables.csv"
+  placements_file: Path = "{folder}/placements.csv"
+  maps_file: Path = "{folder}/maps.svg"
+
   io.make_folders(folder)
-  io.save("{folder}/tables.csv", exports.tables(built))
-  io.save("{folder}/placements.csv", exports.placements(compared))
-  io.save("{folder}/maps.svg", maps.svg(built, compared))
+  replaces_headset = io.is_same_file(tables_file, headset_file)
+    or io.is_same_file(placements_file, headset_file)
+    or io.is_same_file(maps_file, headset_file)
+  if replaces_headset { fail ReplacesHeadset {} }
+
+  io.save(tables_file, exports.tables(built))
+  io.save(placements_file, exports.placements(compared))
+  io.save(maps_file, maps.svg(built, compared))
 }
 
 fn run(options: Options) {
@@ -46,10 +57,11 @@ fn run(options: Options) {
       and identical(parsed, given)
   }
 
-  described = Headset.parse(io.read(options.headset.path()))
+  headset_file = options.headset.path()
+  described = Headset.parse(io.read(headset_file))
   built = Correction.build(described, options.tolerance)
   compared = comparison.compare(built)
-  if options.out is some(folder) { save(folder.path(), built, compared) }
+  if options.out is some(folder) { save(folder.path(), headset_file, built, compared) }
   io.write_stdout(report.summary(built, compared, options.tolerance))
 }
 
@@ -61,6 +73,7 @@ fn main() -> u8 {
         1,
         "lenswarp: the {e.color.name} curve can't be solved to this tolerance in 64-bit floats",
       )
+      ReplacesHeadset(_) => io.report(2, "lenswarp: --out would replace the headset file")
       json.Error(e) => io.report(2, "lenswarp: {options.headset}: {e}")
       io.Error(e) => io.report(2, "lenswarp: {e}")
     }

@@ -91,10 +91,8 @@ test "--out never replaces the headset file, but may save beside it" with scenar
     outcome = run_command("lens/{taken} --out ./lens/")
     expect read_file("lens/{taken}") == wide
     expect names.count(name => read_file("lens/{name}") is not none) == 1
-    expect outcome == CommandResult {
-      exit_code: 2,
-      stderr: "lenswarp: saving {taken} would replace the headset file\n",
-    }
+    expect outcome
+      == CommandResult { exit_code: 2, stderr: "lenswarp: --out would replace the headset file\n" }
 
     write_file("lens/wide.json", wide)
     expect run_command("lens/wide.json --out lens") == CommandResult { stdout: wide_summary }
