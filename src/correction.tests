@@ -93,3 +93,9 @@ test "a fold where the slope only just reaches zero limits the radius" {
   usable = Correction.build(headset_of(Curve { ..flat, k1: -1.24, k2: 0.69192 }), 0.05).usable
   expect usable.obstacle == :fold and usable.view_radius.is_near(391.059 * 0.98, 0.001)
 }
+
+test "a curve whose whole picture rounds to nothing is refused" {
+  // Half a pixel times the smallest float is 0.
+  headset = Headset { ..headset_of(flat), height: 1, blue: Distortion { scale: 5e-324 } }
+  expect Correction.build(headset, 0.05) fails Unsolvable { color: :blue }
+}
