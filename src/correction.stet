@@ -32,7 +32,8 @@ pub type Correction { pub readonly channels: [Channel; 3], pub readonly usable: 
     if channel.fold is some(fold) { @usable.view_radius <= fold.view }
   }
 
-  // No color is missing from the usable picture.
+  // There is a usable picture, and no color is missing from it.
+  claim @usable.view_radius > 0.0
   claim every channel in @channels { @usable.view_radius <= channel.table.last().target }
 
   // Every color allows the usable radius, and it couldn't be larger: the color that it names is
