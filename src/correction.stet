@@ -100,6 +100,7 @@ pub fn Correction.build(headset: Headset, tolerance: Positive) -> Correction {
   blue = Channel.build(headset, :blue, tolerance)
 
   usable = tighter(tighter(red.limit(), green.limit()), blue.limit())
+  if not (usable.view_radius > 0.0) { fail Unsolvable { color: usable.color } }
   Correction { channels: [red, green, blue], usable }
 }
 
