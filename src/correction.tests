@@ -99,3 +99,10 @@ test "a curve whose whole picture rounds to nothing is refused" {
   headset = Headset { ..headset_of(flat), height: 1, blue: Distortion { scale: 5e-324 } }
   expect Correction.build(headset, 0.05) fails Unsolvable { color: :blue }
 }
+
+test "a barrel lens's usable rim is lit on the panel" {
+  barrel = each(Curve { ..flat, k1: -0.8, k2: 0.29 }, Curve { ..flat, k1: -0.1 })
+  correction = Correction.build(headset_of(barrel), 0.05)
+  expect correction.channels[0].table.panel_radius(correction.usable.view_radius) is some(radius)
+    and radius <= 900.0
+}
