@@ -36,6 +36,11 @@ pub type Correction { pub readonly channels: [Channel; 3], pub readonly usable: 
   claim @usable.view_radius > 0.0
   claim every channel in @channels { @usable.view_radius <= channel.table.last().target }
 
+  // All of the usable picture is lit on the panel.
+  claim every channel in @channels {
+    channel.is_level_past_edge() or channel.stays_on_panel(@usable.view_radius)
+  }
+
   // Every color allows the usable radius, and it couldn't be larger: the color that it names is
   // stopped just there, by the obstacle that it names.
   claim every channel in @channels { channel.allows(@usable.view_radius) }
@@ -61,6 +66,18 @@ pub spec fn Channel.is_stopped_by(self, obstacle: Obstacle, view_radius: F64) ->
 
 pub spec fn Channel.reaches_edge(self) -> Bool {
   if @fold is some(fold) { @edge.panel < fold.panel } else { true }
+}
+
+pub spec fn Channel.stays_on_panel(self, up_to: F64) -> Bool {
+  every view_radius: F64 {
+    if view_radius <= up_to and @table.panel_radius(view_radius) is some(lit) { lit <= @edge.panel }
+  }
+}
+
+// Rounding can do this to a fold that's a hair past the edge. The table then has no room for an
+// entry at the edge, and it's the fold's margin that keeps the picture on the panel.
+pub spec fn Channel.is_level_past_edge(self) -> Bool {
+  @reaches_edge() and not (@edge.view < @table.last().target)
 }
 
 // 64-bit floats can't hold this color's curve to the tolerance.

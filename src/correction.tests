@@ -81,6 +81,7 @@ test "each color can draw the usable rim, on the panel and before its fold" (
     channel = correction.channels[at]
     radius = channel.table.panel_radius(rim) else panic("the table should reach the rim")
     expect OldLens.forward(shape.curve(), radius).is_near(rim, 2.0)
+    expect radius <= 900.0
     if channel.fold is some(fold) { expect radius < fold.panel }
 
     last_pixel = min(900.0, channel.fold?.panel else 900.0)
@@ -103,6 +104,15 @@ test "a curve whose whole picture rounds to nothing is refused" {
 test "a barrel lens's usable rim is lit on the panel" {
   barrel = each(Curve { ..flat, k1: -0.8, k2: 0.29 }, Curve { ..flat, k1: -0.1 })
   correction = Correction.build(headset_of(barrel), 0.05)
+  expect correction.channels[0].table.panel_radius(correction.usable.view_radius) is some(radius)
+    and radius <= 900.0
+}
+
+test "a fold that's a hair from the edge still gets a table, whose usable rim is on the panel" {
+  gap = each(-1e-9, 0.0, 1e-11, 1e-9, 1e-7, 1e-5, 1e-3)
+  headset = Headset { ..headset_of(flat), red: folding_at(900.0 + gap) }
+  correction = Correction.build(headset, each(0.05, 1000.0))
+  expect correction.usable.view_radius.is_near(588.0, 0.001)
   expect correction.channels[0].table.panel_radius(correction.usable.view_radius) is some(radius)
     and radius <= 900.0
 }
