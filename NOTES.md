@@ -5,9 +5,6 @@
   three coefficients for each color, and a lens that is centered on its panel.
 - SPEC.md gives no tolerance. It is 0.05 pixels unless the user sets another, and it is measured
   where the eye sees the pixel, not on the panel.
-- Should the usable radius keep a margin from the panel's edge? It has none, so a table may light
-  the rim just past the edge, though the eye sees that within tolerance. A mild barrel lens lights
-  900.003 for an edge at 900.
 
 ## Rules that must always hold
 1. A table's entries are strictly increasing, so the picture never doubles back on itself.
@@ -17,6 +14,7 @@
 5. No fold on the panel is missed, even a narrow one.
 6. A pixel that falls between two entries is within tolerance too.
 7. The headset file is never replaced.
+8. Inside the usable radius, the tables only light pixels that are on the panel.
 
 ## Other rules
 - A curve counts as folded where 64-bit floats can't tell its slope from zero, even if it rises

@@ -20,21 +20,21 @@ The first run prints:
 
     Color  Entries  Table covers  Fold
     red        168     2738.6 px  none
-    green      179     2846.1 px  none
-    blue       196     3104.8 px  none
+    green      180     2846.1 px  none
+    blue       204     3104.8 px  none
 
     The worst in each ring, in pixels:
     Out to  old error  new error  old fringe  new fringe
-     137.3      0.000      0.033       0.000       0.033
-     274.6      0.000      0.034       0.000       0.027
-     412.0      0.004      0.031       0.002       0.030
-     549.3      0.054      0.037       0.031       0.034
-     686.7      0.473      0.037       0.242       0.034
-     824.0      2.756      0.015       1.287       0.013
-     961.3     11.665      0.015       5.013       0.014
-    1098.7     38.021      0.015      14.983       0.015
-    1236.0     99.349      0.015      35.370       0.014
-    1373.4    214.107      0.014      66.987       0.014
+     137.3      0.000      0.037       0.000       0.036
+     274.6      0.000      0.032       0.000       0.029
+     412.0      0.004      0.027       0.002       0.021
+     549.3      0.054      0.036       0.031       0.036
+     686.7      0.473      0.037       0.242       0.036
+     824.0      2.756      0.013       1.287       0.012
+     961.3     11.665      0.014       5.013       0.013
+    1098.7     38.021      0.014      14.983       0.013
+    1236.0     99.349      0.013      35.370       0.012
+    1373.4    214.107      0.013      66.987       0.012
 
 Everything is in pixels. A *panel radius* is where a pixel is lit, and a *view radius* is where the
 eye sees it. The *error* is how far the worst color is seen from its target, and the *fringe* is how
@@ -69,11 +69,14 @@ See [headsets/wide.json](headsets/wide.json). `width` and `height` are one eye's
 - Each color's own curve is searched for folds, out to the panel's corner. Its table ends at the
   fold that the search reports, or else at the corner. The search itself is only tested.
 - No entry, and no lookup, lights a pixel past its color's detected fold.
-- The usable radius is above 0 and never extends past a detected fold, and all three tables cover it.
+- The usable radius is above 0, and never extends past a detected fold. All three tables cover it.
 - The usable radius is at most 98% of each detected fold's view radius. Nor is it beyond where any
   color sees the panel's nearest edge, unless that color folds first.
 - No larger radius keeps to those limits, and the color and obstacle that come with it are the ones
   that stop it.
+- Inside the usable radius, no lookup lights a pixel past the panel's nearest edge. This leaves out
+  a curve that's level from the edge to its table's end, as when it folds a hair past the edge. Such
+  folds are only tested.
 
 It's also proved that nothing is saved until all three tables are built, and that each file is
 checked not to be the headset file before it's saved.

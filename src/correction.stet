@@ -18,6 +18,7 @@ pub type Channel {
   }
 
   claim if @fold is none { @edge.panel < @table.last().ray.panel }
+  claim if 0.0 < @edge.view < @table.last().target { @stays_on_panel(@edge.view) }
 
 pub type Obstacle = panel_edge | fold
 
@@ -131,11 +132,13 @@ fn Channel.build(headset: Headset, color: Color, tolerance: Positive) -> Channel
   if not corner.view.is_finite() { fail Unsolvable { color } }
 
   fold = folds.find_first(curve, corner.panel)
-  table = Table.build(curve, fold else corner, tolerance) catch lookup.BeyondPrecision(_) {
+  edge = Ray.through(curve, headset.edge_radius())
+  end = fold else corner
+  table = Table.build(curve, end, tolerance, via: edge) catch lookup.BeyondPrecision(_) {
     fail Unsolvable { color }
   }
 
-  Channel { color, curve, edge: Ray.through(curve, headset.edge_radius()), fold, table }
+  Channel { color, curve, edge, fold, table }
 }
 
 fn Channel.limit(self) -> Limit {

@@ -40,9 +40,11 @@ const entry_share = 0.01
 const probe_steps = 16
 const probe_share = 0.75
 
-// Builds the table from the center out to `end`. The curve mustn't fold before that.
-pub fn Table.build(curve: Curve, end: Ray, tolerance: Positive) -> Table {
+// Builds the table from the center out to `end`. The curve mustn't fold before that. If `via` is on
+// the way, it gets an entry of its own, so that nothing inside it is interpolated to beyond it.
+pub fn Table.build(curve: Curve, end: Ray, tolerance: Positive, via: Ray? = none) -> Table {
   proved require identical(end.curve, curve)
+  proved require if via is some(ray) { identical(ray.curve, curve) }
   claim if succeeds {
     identical(result.curve, curve) and result.tolerance == tolerance
   }
@@ -51,12 +53,23 @@ pub fn Table.build(curve: Curve, end: Ray, tolerance: Positive) -> Table {
     result.last().target == end.view and result.last().ray.panel == end.panel
   }
 
+  claim if succeeds and via is some(ray) {
+    if 0.0 < ray.panel < end.panel and 0.0 < ray.view < end.view {
+      any entry in result.entries { entry.target == ray.view and entry.ray.panel == ray.panel }
+    }
+  }
+
   center = Entry { target: 0.0, ray: Ray.through(curve, 0.0) }
   outermost = Entry { target: end.view, ray: end }
   is_resolvable = end.view.is_finite() and tolerance >= end.view * finest_relative_tolerance
   if not (is_resolvable and center.precedes(outermost)) { fail BeyondPrecision {} }
 
   var built = Table { curve, tolerance, entries: [center] }
+  if via is some(ray) {
+    stop = Entry { target: ray.view, ray }
+    if center.precedes(stop) and stop.precedes(outermost) { built.extend_to(stop) }
+  }
+
   built.extend_to(outermost)
   built
 }
@@ -75,6 +88,11 @@ pub fn Table.panel_radius(self, view_radius: F64) -> F64? {
   claim (result is not none) == (0.0 <= view_radius <= @last().target)
   claim if view_radius == 0.0 { result == 0.0 }
   claim if result is some(radius) { radius <= @last().ray.panel }
+  claim if result is some(radius) {
+    every entry in @entries {
+      if view_radius <= entry.target { radius <= entry.ray.panel }
+    }
+  }
 
   if not (0.0 <= view_radius <= @last().target) { return none }
   if view_radius == 0.0 { return 0.0 }
@@ -94,6 +112,8 @@ fn Table.extend_to(edit self, next: Entry) {
   proved require identical(next.ray.curve, @curve)
   claim identical(@curve, old @curve) and @tolerance == old @tolerance
   claim if succeeds { identical(@last(), next) }
+  claim @entries.size >= (old @entries).size
+    and every at, entry in old @entries { identical(@entries[at], entry) }
 
   previous = @last()
   if can_interpolate(@curve, previous, next, @tolerance) { return @entries.push(next) }

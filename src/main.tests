@@ -14,21 +14,21 @@ const wide_summary = """
 
   Color  Entries  Table covers  Fold
   red        168     2738.6 px  none
-  green      179     2846.1 px  none
-  blue       196     3104.8 px  none
+  green      180     2846.1 px  none
+  blue       204     3104.8 px  none
 
   The worst in each ring, in pixels:
   Out to  old error  new error  old fringe  new fringe
-   137.3      0.000      0.033       0.000       0.033
-   274.6      0.000      0.034       0.000       0.027
-   412.0      0.004      0.031       0.002       0.030
-   549.3      0.054      0.037       0.031       0.034
-   686.7      0.473      0.037       0.242       0.034
-   824.0      2.756      0.015       1.287       0.013
-   961.3     11.665      0.015       5.013       0.014
-  1098.7     38.021      0.015      14.983       0.015
-  1236.0     99.349      0.015      35.370       0.014
-  1373.4    214.107      0.014      66.987       0.014
+   137.3      0.000      0.037       0.000       0.036
+   274.6      0.000      0.032       0.000       0.029
+   412.0      0.004      0.027       0.002       0.021
+   549.3      0.054      0.036       0.031       0.036
+   686.7      0.473      0.037       0.242       0.036
+   824.0      2.756      0.013       1.287       0.012
+   961.3     11.665      0.014       5.013       0.013
+  1098.7     38.021      0.014      14.983       0.013
+  1236.0     99.349      0.013      35.370       0.012
+  1373.4    214.107      0.013      66.987       0.012
 
   """
 
