@@ -5,6 +5,9 @@
   three coefficients for each color, and a lens that is centered on its panel.
 - SPEC.md gives no tolerance. It is 0.05 pixels unless the user sets another, and it is measured
   where the eye sees the pixel, not on the panel.
+- Should `--out` change its three files together? It replaces each one whole, but one at a time, so
+  a kill or a full disk can leave new tables beside the maps of the run before. The alternative is
+  to save only into a new folder, which can appear whole.
 
 ## Rules that must always hold
 1. A table's entries are strictly increasing, so the picture never doubles back on itself.
@@ -30,5 +33,3 @@
 - A curve is refused if it overflows at the panel's corner, if its usable radius underflows to 0, or
   if the tolerance is under a trillionth of the view radius that its table would cover. A refused
   run saves nothing.
-- `--out` replaces each of its files whole, but one at a time, so an interrupted run can leave some
-  from the run before.

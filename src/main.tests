@@ -98,3 +98,25 @@ test "--out never replaces the headset file, but may save beside it" with scenar
     expect run_command("lens/wide.json --out lens") == CommandResult { stdout: wide_summary }
   })
 }
+
+test "a full disk is reported, and leaves each file whole" with scenarios {
+  with_tool(() => {
+    expect run_command("wide --out before").exit_code == 0
+    expect run_command("folding --out after").exit_code == 0
+    names = ["tables.csv", "placements.csv", "maps.svg"]
+    for name in names {
+      write_file("results/{name}", read_file("before/{name}") else panic("it was saved"))
+    }
+
+    // That's room for the tables, but not for the placements.
+    scenarios.main_host().edit_disk(disk => { disk.free_bytes = 100_000 })
+    expect run_command("folding --out results") == CommandResult {
+      exit_code: 2,
+      stderr: "lenswarp: \"results/placements.csv\": the disk is full\n",
+    }
+
+    expect read_file("results/tables.csv") == read_file("after/tables.csv")
+    expect read_file("results/placements.csv") == read_file("before/placements.csv")
+    expect read_file("results/maps.svg") == read_file("before/maps.svg")
+  })
+}
