@@ -116,3 +116,10 @@ test "a fold that's a hair from the edge still gets a table, whose usable rim is
   expect correction.channels[0].table.panel_radius(correction.usable.view_radius) is some(radius)
     and radius <= 900.0
 }
+
+test "a picture that's too small for floats to tell its edge from its corner is refused" {
+  red = Distortion { scale: each(5e-324, 1e-323, 1e-320), k1: each(0.0, -0.1, -0.2) }
+  side = each(2, 1, 3, 4)
+  headset = Headset { ..headset_of(flat), width: side, height: side, focal_length: 1.0, red }
+  expect Correction.build(headset, 0.05) fails Unsolvable { color: :red }
+}
