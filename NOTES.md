@@ -30,6 +30,6 @@
 - The versions are compared only inside the usable radius, and "worst" is the worst of 2,000 even
   steps. The forward formula judges a pixel even if the old inverse put it off the panel.
 - An error or a fringe of a million pixels or more, or one that isn't a number, prints as "lost".
-- A curve is refused if it overflows at the panel's corner, if its usable radius underflows to 0, or
-  if the tolerance is under a trillionth of the view radius that its table would cover. A refused
-  run saves nothing.
+- A curve is refused if it overflows at the panel's corner, if its usable radius underflows (below
+  2.2e-308), or if the tolerance is under a trillionth of the view radius that its table would
+  cover. A refused run saves nothing.

@@ -118,7 +118,9 @@ pub fn Correction.build(headset: Headset, tolerance: Positive) -> Correction {
   blue = Channel.build(headset, :blue, tolerance)
 
   usable = tighter(tighter(red.limit(), green.limit()), blue.limit())
-  if not (usable.view_radius > 0.0) { fail Unsolvable { color: usable.color } }
+
+  // A smaller radius has too few digits to keep the rim apart from a fold or the corner.
+  if not (usable.view_radius >= F64.smallest_normal()) { fail Unsolvable { color: usable.color } }
   Correction { channels: [red, green, blue], usable }
 }
 
