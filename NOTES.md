@@ -23,9 +23,11 @@
 - A curve counts as folded where 64-bit floats can't tell its slope from zero, even if it rises
   again afterward.
 - A color's table ends at its first fold, or else at the panel's corner. So it can cover more than
-  the usable radius, and a fold beyond the corner isn't reported.
+  the usable radius, and a fold beyond the corner isn't reported. It has an entry at the panel's
+  nearest edge, if the curve rises past that.
 - The usable radius is the largest view radius that all three colors reach inside the panel's
   nearest edge, and at most 98% of any fold's view radius.
+- The printed angle is 2 × atan(usable radius / focal length), to the nearest tenth of a degree.
 - Printed radii are rounded down, so that none names a place past a fold.
 - The versions are compared only inside the usable radius, and "worst" is the worst of 2,000 even
   steps. The forward formula judges a pixel even if the old inverse put it off the panel.
