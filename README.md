@@ -69,7 +69,7 @@ See [headsets/wide.json](headsets/wide.json). `width` and `height` are one eye's
 - Each color's own curve is searched for folds, out to the panel's corner. Its table ends at the
   fold that the search reports, or else at the corner. The search itself is only tested.
 - No entry, and no lookup, lights a pixel past its color's detected fold.
-- The usable radius is above 0, and never extends past a detected fold. All three tables cover it.
+- The usable radius never extends past a detected fold, and all three tables cover it.
 - The usable radius is at most 98% of each detected fold's view radius. Nor is it beyond where any
   color sees the panel's nearest edge, unless that color folds first.
 - No larger radius keeps to those limits, and the color and obstacle that come with it are the ones
@@ -86,7 +86,7 @@ checked not to be the headset file before it's saved.
 - The C forward formula's answer for each entry, with that color's curve, is within tolerance of the
   entry's target.
 
-The C formula is also checked to see the center at the center.
+The C formula is also checked to see the center at the center, and the usable radius to be above 0.
 
 The proofs start from the headset once it's parsed, and stop at the tables and the radius in memory.
 
