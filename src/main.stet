@@ -24,7 +24,7 @@ Options is cli.Cli {
 // Nothing is saved until the tables are built.
 claim before io.make_folders(_) { Correction.build returned _ }
 claim before io.save(_) { Correction.build returned _ }
-claim never uses files except [files.read, io.make_folders, io.save]
+claim never uses files except [io.read, io.is_same_file, io.make_folders, io.save]
 
 // Nothing is saved over a file that was read.
 claim before io.save(output) {
