@@ -1,13 +1,7 @@
 # Notes
 
 ## Open questions
-- SPEC.md gives no lens formula. The C module uses the usual radial polynomial, with a scale and
-  three coefficients for each color, and a lens that is centered on its panel.
-- SPEC.md gives no tolerance. It is 0.05 pixels unless the user sets another, and it is measured
-  where the eye sees the pixel, not on the panel.
-- Should `--out` change its three files together? It replaces each one whole, but one at a time, so
-  a kill or a full disk can leave new tables beside the maps of the run before. The alternative is
-  to save only into a new folder, which can appear whole.
+None.
 
 ## Rules that must always hold
 1. A table's entries are strictly increasing, so the picture never doubles back on itself.
@@ -18,8 +12,17 @@
 6. A pixel that falls between two entries is within tolerance too.
 7. The headset file is never replaced.
 8. Inside the usable radius, the tables only light pixels that are on the panel.
+9. Every point of a saved mesh is seen within tolerance, in each color.
+10. The mesh never flips, leaves the panel or passes a fold.
+11. The mesh fills the usable circle with no gaps or overlaps, but for a sliver at its rim no wider
+    than the tolerance. Neither the tolerance nor the circle gives way to `--max-vertices`.
+12. A headset file that gives no center gets the summary and files of a lens in the panel's middle.
+13. A refused run saves no file and prints no summary, and the mesh never replaces a file of `--out`.
 
 ## Other rules
+- Every radius is measured from the lens's center. "The panel's edge" is the edge nearest that
+  center, and "the panel's corner" is the corner farthest from it.
+- The tolerance is measured where the eye sees a pixel, not on the panel.
 - A curve counts as folded where 64-bit floats can't tell its slope from zero, even if it rises
   again afterward.
 - A color's table ends at its first fold, or else at the panel's corner. So it can cover more than
@@ -34,4 +37,5 @@
 - An error or a fringe of a million pixels or more, or one that isn't a number, prints as "lost".
 - A curve is refused if it overflows at the panel's corner, if its usable radius underflows (below
   2.2e-308), or if the tolerance is under a trillionth of the view radius that its table would
-  cover. A refused run saves nothing.
+  cover.
+- "The mesh needs more than N vertices" is about this program's layout. Another might need fewer.
