@@ -55,8 +55,12 @@ the headset file.
 
 ## The headset file
 See [headsets/wide.json](headsets/wide.json). `width` and `height` are one eye's panel, and
-`focal_length` is in the panel's pixels. Each color has a `scale` (1 by default) and `k1`, `k2` and
-`k3` (0 by default), for this formula:
+`focal_length` is in the panel's pixels. `center_x` and `center_y` say where the lens sits, in pixels
+rightward and downward from the panel's top left corner. They default to the panel's middle, and
+must be inside its border. Every radius is measured from there, so the panel's *edge* is the one
+nearest that center, and its *corner* the farthest.
+
+Each color has a `scale` (1 by default) and `k1`, `k2` and `k3` (0 by default), for this formula:
 
     r = panel radius / focal_length
     view radius = panel radius × scale × (1 + k1 r² + k2 r⁴ + k3 r⁶)
@@ -103,7 +107,7 @@ formula, and counts folds in exact fractions:
 | Script | What it checks |
 |-|-|
 | test/saved_tables.py | The sample headsets' tables |
-| test/random_headsets.py | The folds, tables and usable radius of 120 random headsets, wide and tall |
+| test/random_headsets.py | The folds, tables and usable radius of 180 random headsets, wide and tall, a third of them off center |
 | test/grazing_folds.py | Where the tables end, for 180 random curves that only just fold, or nearly do |
 | test/saved_comparison.py | Each row of placements.csv, each printed error and fringe, and each disc of maps.svg |
 | slow/finest_tolerance.sh | The largest tables |

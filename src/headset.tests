@@ -27,3 +27,40 @@ test "a number out of range, or an unknown or missing field, is refused" {
 
   expect Headset.parse(example.replace(right, wrong)) fails json.Error { .. }
 }
+
+fn example_with(fields: Str) -> Text { example.replace(`"height"`, fields + `, "height"`) }
+
+test "radii are measured from the lens's center, to the nearest edge and the farthest corner" {
+  (fields, edge, across, down) = each(
+    (`"center_x": 100.5`, 100.5, 699.5, 300.0),
+    (`"center_x": 750`, 50.0, 750.0, 300.0),
+    (`"center_x": 420`, 300.0, 420.0, 300.0),
+    (`"center_y": 0.25`, 0.25, 400.0, 599.75),
+    (`"center_x": 200, "center_y": 450`, 150.0, 600.0, 450.0),
+  )
+
+  headset = Headset.parse(example_with(fields))
+  expect headset.edge_radius() == edge
+  expect headset.corner_radius().is_near(across.hypot(down), 1e-12)
+}
+
+test "with no center, the radii are half the short side and half the diagonal, to the last digit" (
+  width: PixelCount,
+  height: PixelCount,
+) {
+  headset = Headset { ..Headset.parse(example), width, height }
+  expect headset.edge_radius() == F64(min(width, height)) / 2.0
+  expect headset.corner_radius()
+    == (F64(width) * F64(width) + F64(height) * F64(height)).sqrt() / 2.0
+}
+
+test "a center that isn't inside the panel's border is refused by its name" {
+  (field, other, border) = each(("center_x", "center_y", "800"), ("center_y", "center_x", "600"))
+  value = each("0", "-0.0", "-1", border, "801", "1e999", "null", `"300"`)
+  _ = Headset.parse(example_with("\"{field}\": {value}")) catch e {
+    expect "{e}".contains(field) and not "{e}".contains(other)
+    return
+  }
+
+  panic("it should be refused")
+}

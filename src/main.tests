@@ -120,3 +120,75 @@ test "a full disk is reported, and leaves each file whole" with scenarios {
     expect read_file("results/maps.svg") == read_file("before/maps.svg")
   })
 }
+
+fn wide_with(fields: Str) -> Text { wide.replace(`"height"`, fields + `, "height"`) }
+
+const shifted_summary = """
+  Usable viewing radius: 1322.6 px (93.2° across), where red meets the panel's edge.
+  The old inverse is within 0.05 px up to 544.2 px.
+
+  Color  Entries  Table covers  Fold
+  red        186     2884.8 px  none
+  green      197     3002.1 px  none
+  blue       220     3285.2 px  none
+
+  The worst in each ring, in pixels:
+  Out to  old error  new error  old fringe  new fringe
+   132.2      0.000      0.033       0.000       0.032
+   264.5      0.000      0.037       0.000       0.031
+   396.7      0.003      0.024       0.002       0.019
+   529.0      0.038      0.034       0.022       0.032
+   661.3      0.328      0.036       0.171       0.034
+   793.5      1.921      0.037       0.914       0.035
+   925.8      8.248      0.012       3.621       0.012
+  1058.0     27.467      0.013      11.117       0.011
+  1190.3     73.806      0.012      27.247       0.012
+  1322.6    164.571      0.012      54.227       0.012
+
+  """
+
+const barrel_summary = """
+  Usable viewing radius: 805.2 px (77.7° across), where blue meets the panel's edge.
+  The old inverse is within 0.05 px up to 620.4 px.
+
+  Color  Entries  Table covers  Fold
+  red         93     1203.3 px  none
+  green       99     1157.2 px  none
+  blue       101     1067.5 px  at panel radius 1601.2 px
+
+  The worst in each ring, in pixels:
+  Out to  old error  new error  old fringe  new fringe
+    80.5      0.000      0.019       0.000       0.003
+   161.0      0.000      0.032       0.000       0.008
+   241.5      0.000      0.037       0.000       0.037
+   322.0      0.000      0.021       0.000       0.018
+   402.6      0.001      0.028       0.001       0.027
+   483.1      0.004      0.036       0.003       0.035
+   563.6      0.019      0.036       0.013       0.035
+   644.1      0.073      0.021       0.050       0.019
+   724.7      0.246      0.021       0.173       0.020
+   805.2      0.767      0.029       0.553       0.025
+
+  """
+
+test "the summary of a lens that sits off center" with scenarios {
+  with_tool(() => {
+    write_file("shifted", wide_with(`"center_x": 1105, "center_y": 1059`))
+    expect run_command("shifted") == CommandResult { stdout: shifted_summary }
+
+    barrel = `{"width": 2400, "height": 1800, "focal_length": 1000, "center_x": 999.5, `
+      + `"red": {"k1": -0.1}, "green": {"k1": -0.11}, "blue": {"k1": -0.13}}`
+    write_file("barrel", barrel)
+    expect run_command("barrel") == CommandResult { stdout: barrel_summary }
+  })
+}
+
+test "a center on the panel's border is refused" with scenarios {
+  with_tool(() => {
+    write_file("low", wide_with(`"center_y": 2160`))
+    expect run_command("low") == CommandResult {
+      exit_code: 2,
+      stderr: "lenswarp: low: center_y must be above 0 and below the height\n",
+    }
+  })
+}

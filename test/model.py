@@ -62,8 +62,13 @@ def count_roots(polynomial, end):
     return sign_changes(0) - sign_changes(end)
 
 
+def center(headset):
+    return headset.get("center_x", headset["width"] / 2), headset.get("center_y", headset["height"] / 2)
+
+
 def corner_radius(headset):
-    return math.hypot(headset["width"], headset["height"]) / 2
+    corners = [(x, y) for x in (0, headset["width"]) for y in (0, headset["height"])]
+    return max(math.dist(center(headset), corner) for corner in corners)
 
 
 def first_fold(headset, color):
@@ -84,11 +89,12 @@ def first_fold(headset, color):
 
 def usable_limit(headset, folds):
     """Returns the usable radius by the rule in NOTES.md, and the words for what stops it."""
+    x, y = center(headset)
     limits = []
     for color, fold in folds.items():
         if fold is not None:
             limits.append((0.98 * forward(headset, color, fold), f"just short of the fold in {color}"))
-        for edge in (headset["width"] / 2, headset["height"] / 2):
+        for edge in (x, y, headset["width"] - x, headset["height"] - y):
             if fold is None or edge < fold:
                 limits.append((forward(headset, color, edge), f"where {color} meets the panel's edge"))
     return min(limits)

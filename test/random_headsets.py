@@ -8,8 +8,11 @@ import re
 from model import COLORS, check_entries, corner_radius, first_fold, run, usable_limit
 
 
-def random_headset(rng):
+def random_headset(rng, is_centered):
     headset = {side: round(4000 ** rng.random() ** 0.25) for side in ("width", "height")}
+    if not is_centered:
+        for field, side in (("center_x", "width"), ("center_y", "height")):
+            headset[field] = headset[side] * rng.uniform(0.01, 0.99)
 
     # The focal length may be extreme, and the coefficients then make up for it.
     reach = 10.0 ** rng.choice([0, 0, rng.uniform(-50, 50), -51, 53.5])
@@ -45,8 +48,8 @@ def check_run(headset, tolerance):
 
 rng = random.Random(1)
 kinds = collections.Counter()
-for _ in range(120):
-    headset = random_headset(rng)
+for is_centered in [True] * 120 + [False] * 60:
+    headset = random_headset(rng, is_centered)
     tolerance = corner_radius(headset) * 10 ** rng.uniform(-4.5, 0)
     try:
         reason = check_run(headset, tolerance)
