@@ -1,0 +1,156 @@
+// Lays the mesh out in rings around the lens's center, each as far out as the tolerance allows.
+//
+// A ring's size is a multiple of the size of the ring inside it. So it has a vertex straight out
+// from each of that ring's, and no triangle between them can flip, however close together they are.
+// It also makes the sectors between two rings all alike, so trying one is enough.
+import arrays
+import math { pi, tau }
+import vectors { Vec2 }
+import ./correction { Channel, Correction }
+import ./old_lens { Positive, Ray }
+import ./solver
+import ./triangles { Point }
+
+// To be seen at `view`, red, green and blue are lit at these points.
+pub data Vertex { view: Point, lit: [Point; 3] }
+
+// Evenly spaced vertices, numbered from `first`. The center is a ring of one.
+pub data Ring { view_radius: F64, rays: [Ray; 3], first: Int = 0, size: Int = 1 }
+
+pub type NoMesh = too_many_vertices(limit: Int) | beyond_precision
+
+// The layout uses this share of the tolerance. The rest is for rounding, which differs by sector.
+const layout_share = 0.99
+
+// A ring's own sides may use this share of that, which leaves room to get to the next ring.
+const side_share = 0.75
+
+// Vertices are solved to this share of the tolerance, or of the usable radius if that's smaller.
+const vertex_share = 0.01
+
+// A ring may fall short of how far it could be from the last one by this share.
+const gap_precision = 1.0 / 64.0
+
+// Returns the rings from the center to the usable rim.
+pub fn lay_out(correction: Correction, tolerance: Positive, max_vertices: Int) -> List<Ring> {
+  radius = correction.usable.view_radius
+  planner = Planner {
+    channels: correction.channels,
+    allowed: tolerance * layout_share,
+    precision: min(tolerance, radius) * vertex_share,
+  }
+
+  least_rim_size = rim_size(radius, planner.allowed).to_int(3, max_vertices)
+    else fail NoMesh.too_many_vertices(max_vertices)
+  center_rays = arrays.map(correction.channels, channel => channel.table.entries[0].ray)
+  center = Ring { view_radius: 0.0, rays: center_rays }
+  rim = planner.solve(radius, center, arrays.map(correction.channels, outermost_ray))
+
+  var rings: List<Ring> = [center]
+  loop {
+    inner = rings[rings.size - 1]
+    if inner.end() > max_vertices { fail NoMesh.too_many_vertices(max_vertices) }
+    if inner.view_radius == radius { return rings }
+    rings.push(planner.fit(inner, rim, least_rim_size) else planner.farthest_ring(inner, rim))
+  }
+}
+
+// Returns the fewest sides that a polygon in a circle can have, and leave no wider a sliver.
+fn rim_size(radius: F64, sliver: F64) -> F64 {
+  // With n sides, the sliver is 2 radius sin²(π / 2n) wide.
+  if sliver >= radius / 2.0 { return 3.0 }
+  (pi / 2.0 / (sliver / radius / 2.0).sqrt().asin()).ceil()
+}
+
+// The panel's edge or the fold, whichever comes first.
+fn outermost_ray(channel: Channel) -> Ray {
+  end = channel.table.last().ray
+  if channel.edge.panel < end.panel { channel.edge } else { end }
+}
+
+// The number after the ring's last vertex.
+pub fn Ring.end(self) -> Int { @first + @size }
+
+// Its lit points are measured from the lens's center.
+pub fn Ring.vertex(self, number: Int) -> Vertex {
+  angle = tau * (F64(number - @first) / F64(@size))
+  direction = Vec2 { x: angle.cos(), y: angle.sin() }
+  lit = arrays.map(@rays, ray => direction.scale(ray.panel))
+  Vertex { view: direction.scale(@view_radius), lit }
+}
+
+// Returns the triangles between one side of `inner` and the sides of `outer` that face it.
+pub fn sector(inner: Ring, outer: Ring, side: Int) -> List<[Int; 3]> {
+  (left, right) = (inner.number(side), inner.number(side + 1))
+  facing = outer.size / inner.size
+  (start, half) = (side * facing, facing.ceil_div(2))
+  var corners = List.filled_by(facing, step => {
+    apex = if step < half { left } else { right }
+    [apex, outer.number(start + step), outer.number(start + step + 1)]
+  })
+
+  if inner.size > 1 { corners.push([left, outer.number(start + half), right]) }
+  corners
+}
+
+fn Ring.number(self, position: Int) -> Int { @first + position % @size }
+
+data Planner { channels: [Channel], allowed: Positive, precision: F64 }
+
+// Returns a ring at `view_radius`, lit between `inner` and `outer`, for `fit` to give a size.
+fn Planner.solve(self, view_radius: F64, inner: Ring, outer: [Ray; 3]) -> Ring {
+  rays = arrays.map([0, 1, 2], at => {
+    solver.solve(@channels[at].curve, view_radius, inner.rays[at], outer[at], @precision)
+      else fail NoMesh.beyond_precision
+  })
+
+  Ring { view_radius, rays }
+}
+
+fn Planner.farthest_ring(self, inner: Ring, rim: Ring) -> Ring {
+  var low = inner.view_radius, high = rim.view_radius
+  var farthest: Ring? = none
+  while high - low > (low - inner.view_radius) * gap_precision {
+    middle = low + (high - low) / 2.0
+    if not (low < middle < high) { break }
+    if @fit(inner, @solve(middle, inner, rim.rays), 3) is some(ring) {
+      low = middle
+      farthest = ring
+    } else {
+      high = middle
+    }
+  }
+
+  farthest else fail NoMesh.beyond_precision
+}
+
+// Gives `outer` the least size that can follow `inner`, or twice that if its own sides need it.
+// Returns none if the ring is too far out to keep to the tolerance.
+fn Planner.fit(self, inner: Ring, outer: Ring, least_size: Int) -> Ring? {
+  var ring = Ring { ..outer, first: inner.end(), size: least_size.round_up(inner.size) }
+  if not @has_short_sides(ring) { ring.size *= 2 }
+  if @has_short_sides(ring) and @can_join(inner, ring) { ring } else { none }
+}
+
+fn Planner.has_short_sides(self, ring: Ring) -> Bool {
+  side = arrays.map([0, 1, 1], position => ring.vertex(ring.number(position)))
+  @is_seen_within(side, @allowed * side_share)
+}
+
+fn Planner.can_join(self, inner: Ring, outer: Ring) -> Bool {
+  sector(inner, outer, 0).all(numbers => {
+    corners = arrays.map(numbers, number => {
+      if number < outer.first { inner.vertex(number) } else { outer.vertex(number) }
+    })
+
+    @is_seen_within(corners, @allowed)
+  })
+}
+
+fn Planner.is_seen_within(self, corners: [Vertex; 3], allowed: Positive) -> Bool {
+  view = arrays.map(corners, corner => corner.view)
+  [0, 1, 2].all(at => {
+    lit = arrays.map(corners, corner => corner.lit[at])
+    triangles.is_seen_within(@channels[at].curve, lit, view, allowed)
+  })
+}
