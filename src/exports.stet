@@ -1,7 +1,10 @@
-// The CSV files. Numbers keep all their digits, since rounding could make two entries equal.
+// The CSV and JSON files. Numbers keep all their digits, since rounding could make two entries
+// equal, or flip a triangle.
 import csv
+import json { Json }
 import ./comparison { Comparison, Flaw, Version }
 import ./correction { Correction }
+import ./mesh { Mesh }
 
 pub fn tables(correction: Correction) -> Text {
   var writer = csv.Writer.for_programs(',', :lf)
@@ -30,4 +33,15 @@ pub fn placements(comparison: Comparison) -> Text {
   }
 
   writer.take_text()
+}
+
+data MeshFile is Json { vertices: List<[F64; 8]>, triangles: List<[Int; 3]> }
+
+pub fn mesh(built: Mesh) -> Text {
+  vertices = built.vertices.map(vertex => {
+    [red, green, blue] = vertex.lit
+    [vertex.view.x, vertex.view.y, red.x, red.y, green.x, green.y, blue.x, blue.y]
+  })
+
+  json.encode(MeshFile { vertices, triangles: built.triangles }) + "\n"
 }

@@ -67,3 +67,17 @@ test "each row has its own version's pixels, and their error and fringe" {
   (old_rim, new_rim) = (rows[2000], rows[4001])
   expect old_rim.error > old_rim.fringe > 10.0 and new_rim.error <= 0.05
 }
+
+test "the saved mesh reads back exactly" {
+  headset = Headset { ..fringing, center_x: 1000.25 }
+  built = Mesh.build(headset, Correction.build(headset, 5.0), 5.0, 65536)
+  text = mesh(built)
+  expect text.starts_with(`{"vertices":[[0,0,1000.25,900,1000.25,900,1000.25,900],[`)
+
+  saved = json.decode_strict<MeshFile>(text)
+  expect saved.triangles == built.triangles
+  expect saved.vertices.map(row => row.chunks(2).map(pair => (pair[0], pair[1])))
+    == built.vertices.map(vertex => {
+      [vertex.view, vertex.lit[0], vertex.lit[1], vertex.lit[2]].map(point => (point.x, point.y))
+    })
+}

@@ -1,5 +1,6 @@
-// lenswarp [--tolerance PIXELS] [--out FOLDER] HEADSET
+// lenswarp [--tolerance PIXELS] [--out FOLDER] [--mesh FILE [--max-vertices N]] HEADSET
 import cli
+import file_details
 import io
 import json
 import ./comparison { Comparison }
@@ -7,42 +8,99 @@ import ./correction { Correction, Unsolvable }
 import ./exports
 import ./headset { Headset }
 import ./maps
+import ./mesh { Mesh }
 import ./old_lens { Positive }
 import ./report
+import ./rings { NoMesh }
+
+type VertexLimit = Int where 4 <= it <= 1_000_000
+const default_max_vertices = 65536
 
 // Builds a headset's lens correction tables, and compares them with the old inverse.
 data Options {
   headset: cli.File,           // a JSON file that describes the panel and the lens
   tolerance: Positive = 0.05,  // how far from its target a pixel may be seen
   out: cli.File?,              // where to save tables.csv, placements.csv and maps.svg
-}
+  mesh: cli.File?,             // where to save a warp mesh, as JSON
+  max_vertices: VertexLimit?,  // the most that the mesh may have, 65536 by default
+} where max_vertices is none or mesh is not none, "--max-vertices needs --mesh"
 
 Options is cli.Cli {
-  headset as "HEADSET", tolerance as "-t --tolerance PIXELS", out as "-o --out FOLDER"
+  headset as "HEADSET",
+  tolerance as "-t --tolerance PIXELS",
+  out as "-o --out FOLDER",
+  mesh as "--mesh FILE",
+  max_vertices as "--max-vertices N"
 }
 
 // Nothing is saved until the tables are built.
 claim before io.make_folders(_) { Correction.build returned _ }
 claim before io.save(_) { Correction.build returned _ }
-claim never uses files except [io.read, io.is_same_file, io.make_folders, io.save]
+
+claim never uses files except [
+  io.read,
+  io.is_same_file,
+  io.is_within,
+  file_details.resolve_link,
+  io.make_folders,
+  io.save,
+]
 
 // Nothing is saved over a file that was read.
 claim before io.save(output) {
   every io.read(input) returned _ { io.is_same_file(output, input) returned false }
 }
 
-data ReplacesHeadset {}
+table Clash        | message: LogLine {
+  out_and_headset  | "--out would replace the headset file"
+  mesh_and_headset | "--mesh would replace the headset file"
+  mesh_and_out     | "--mesh would replace a file of --out"
+}
 
-fn save(folder: Path, headset_file: Path, built: Correction, compared: Comparison) {
+data MeshOutput { file: Path, mesh: Mesh }
+
+fn MeshOutput.save(self, headset_file: Path) {
+  if io.is_same_file(@file, headset_file) { fail Clash.mesh_and_headset }
+  io.save(@file, exports.mesh(@mesh))
+}
+
+// Unlike `io.is_same_file`, this also holds for a file that has yet to be saved, even through a
+// link.
+fn is_same_output(first: Path, second: Path) -> Bool {
+  if io.is_same_file(first, second) { return true }
+
+  // The targets are only compared. Without `any_links`, an --out that ends in /. would be refused.
+  first_target = file_details.resolve_link(first.any_links())
+  second_target = file_details.resolve_link(second.any_links())
+  io.is_within(first_target, second_target) and io.is_within(second_target, first_target)
+}
+
+fn save(
+  folder: Path,
+  headset_file: Path,
+  built: Correction,
+  compared: Comparison,
+  mesh_output: MeshOutput?,
+) {
   tables_file: Path = "{folder}/tables.csv"
   placements_file: Path = "{folder}/placements.csv"
   maps_file: Path = "{folder}/maps.svg"
 
+  // The folder comes first, since where a path leads can depend on it.
   io.make_folders(folder)
   replaces_headset = io.is_same_file(tables_file, headset_file)
     or io.is_same_file(placements_file, headset_file)
     or io.is_same_file(maps_file, headset_file)
-  if replaces_headset { fail ReplacesHeadset {} }
+  if replaces_headset { fail Clash.out_and_headset }
+
+  // The mesh is saved before the others, so that they're left alone if its path is refused.
+  if mesh_output is some(output) {
+    if [tables_file, placements_file, maps_file].any(file => is_same_output(output.file, file)) {
+      fail Clash.mesh_and_out
+    }
+
+    output.save(headset_file)
+  }
 
   io.save(tables_file, exports.tables(built))
   io.save(placements_file, exports.placements(compared))
@@ -61,7 +119,19 @@ fn run(options: Options) {
   described = Headset.parse(io.read(headset_file))
   built = Correction.build(described, options.tolerance)
   compared = comparison.compare(built)
-  if options.out is some(folder) { save(folder.path(), headset_file, built, compared) }
+  mesh_output: MeshOutput? = if options.mesh is some(file) {
+    limit = options.max_vertices else default_max_vertices
+    MeshOutput { file: file.path(), mesh: Mesh.build(described, built, options.tolerance, limit) }
+  } else {
+    none
+  }
+
+  if options.out is some(folder) {
+    save(folder.path(), headset_file, built, compared, mesh_output)
+  } else if mesh_output is some(output) {
+    output.save(headset_file)
+  }
+
   io.write_stdout(report.summary(built, compared, options.tolerance))
 }
 
@@ -73,7 +143,10 @@ fn main() -> u8 {
         1,
         "lenswarp: the {e.color.name} curve can't be solved to this tolerance in 64-bit floats",
       )
-      ReplacesHeadset(_) => io.report(2, "lenswarp: --out would replace the headset file")
+      NoMesh(:too_many_vertices(limit)) =>
+        io.report(1, "lenswarp: the mesh needs more than {limit} vertices at this tolerance")
+      NoMesh(:beyond_precision) => io.report(1, "lenswarp: 64-bit floats can't hold this mesh")
+      Clash(clash) => io.report(2, "lenswarp: {clash.message}")
       json.Error(e) => io.report(2, "lenswarp: {options.headset}: {e}")
       io.Error(e) => io.report(2, "lenswarp: {e}")
     }

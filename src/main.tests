@@ -192,3 +192,110 @@ test "a center on the panel's border is refused" with scenarios {
     }
   })
 }
+
+const folding_summary = """
+  Usable viewing radius: 1099.6 px (98.4° across), just short of the fold in blue.
+  The old inverse is within 0.5 px up to 601.5 px.
+
+  Color  Entries  Table covers  Fold
+  red         29     1161.8 px  at panel radius 1052.7 px
+  green       29     1144.8 px  at panel radius 1033.8 px
+  blue        29     1122.1 px  at panel radius 1002.4 px
+
+  The worst in each ring, in pixels:
+  Out to  old error  new error  old fringe  new fringe
+   109.9      0.000      0.156       0.000       0.018
+   219.9      0.000      0.248       0.000       0.110
+   329.8      0.008      0.374       0.004       0.165
+   439.8      0.072      0.371       0.025       0.213
+   549.8      0.309      0.369       0.078       0.258
+   659.7      0.728      0.360       0.106       0.286
+   769.7      0.917      0.230       0.099       0.201
+   879.7      0.917      0.318       0.348       0.297
+   989.6      0.402      0.324       0.346       0.322
+  1099.6       lost      0.368        lost       0.361
+
+  """
+
+const out_names = ["tables.csv", "placements.csv", "maps.svg"]
+
+fn has_mesh(path: Str) -> Bool { read_file(path)?.starts_with(`{"vertices":[[0,0,`) == true }
+
+test "--mesh replaces its file, and prints the same summary" with scenarios {
+  (command, summary) = each(
+    ("wide --mesh mesh.json", wide_summary),
+    ("folding --mesh mesh.json --tolerance 0.5 --max-vertices 8192", folding_summary),
+  )
+
+  with_tool(() => {
+    write_file("mesh.json", "old")
+    expect run_command(command) == CommandResult { stdout: summary }
+    expect has_mesh("mesh.json")
+  })
+}
+
+test "the mesh may go in a new --out folder, whose other files don't change" with scenarios {
+  with_tool(() => {
+    write_file("shifted", wide_with(`"center_x": 1105, "center_y": 1059`))
+    expect run_command("shifted --out results --mesh results/mesh.json")
+      == CommandResult { stdout: shifted_summary }
+    expect has_mesh("results/mesh.json")
+
+    expect run_command("shifted --out plain").exit_code == 0
+    for name in out_names {
+      expect read_file("results/{name}") == read_file("plain/{name}")
+    }
+  })
+}
+
+test "--max-vertices may be as low as 4 or as high as a million" with scenarios {
+  with_tool(() => {
+    expect run_command("wide -t 5000 --mesh m --max-vertices {each(4, 1_000_000)}").exit_code == 0
+    expect has_mesh("m")
+  })
+}
+
+test "a run whose mesh is refused saves no file and prints no summary" with scenarios {
+  no_bending = `"red": {}, "green": {}, "blue": {}}`
+  out_of_range = "--max-vertices must be 4 to 1000000 (see --help)"
+  (command, exit_code, message) = each(
+    (
+      "wide --mesh m --max-vertices 300",
+      1,
+      "the mesh needs more than 300 vertices at this tolerance",
+    ),
+    ("flat --mesh m -t 1e-6", 1, "the mesh needs more than 65536 vertices at this tolerance"),
+    ("speck -t 50 --mesh m", 1, "64-bit floats can't hold this mesh"),
+    ("low --mesh m", 2, "low: center_y must be above 0 and below the height"),
+    ("wide --mesh m --max-vertices 3", 2, out_of_range),
+    ("wide --mesh m --max-vertices 1000001", 2, out_of_range),
+    ("wide --mesh m --max-vertices 8.5", 2, "--max-vertices has to be an integer (see --help)"),
+    ("wide --max-vertices 65536", 2, "--max-vertices needs --mesh (see --help)"),
+    ("wide -t 50 --mesh absent/m", 2, `"absent/m": no such file or folder`),
+    ("wide -t 50 --mesh ./wide", 2, "--mesh would replace the headset file"),
+  )
+
+  with_tool(() => {
+    write_file("m", "old")
+    write_file("flat", `{"width": 2160, "height": 2160, "focal_length": 1250, ` + no_bending)
+    write_file("speck", wide_with(`"center_x": 1e-200`))
+    write_file("low", wide_with(`"center_y": 2160`))
+    expect run_command(command + each("", " --out results"))
+      == CommandResult { exit_code: u8(exit_code), stderr: "lenswarp: {message}\n" }
+    expect read_file("m") == "old" and read_file("wide") == wide
+    expect out_names.all(name => read_file("results/{name}") is none)
+  })
+}
+
+test "--mesh never replaces a file of --out, even one that isn't there yet" with scenarios {
+  taken = each(out_names)
+  before: Text? = each(none, some("old"))
+  with_tool(() => {
+    if before is some(text) { write_file("results/{taken}", text) }
+    expect run_command("wide -t 50 --out results --mesh ./results/{taken}")
+      == CommandResult { exit_code: 2, stderr: "lenswarp: --mesh would replace a file of --out\n" }
+    for name in out_names {
+      expect read_file("results/{name}") == if name == taken { before } else { none }
+    }
+  })
+}
