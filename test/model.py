@@ -21,6 +21,22 @@ def run(headset, tolerance):
     return subprocess.check_output(command, encoding="utf-8")
 
 
+def random_headset(rng, is_centered):
+    headset = {side: round(4000 ** rng.random() ** 0.25) for side in ("width", "height")}
+    if not is_centered:
+        for field, side in (("center_x", "width"), ("center_y", "height")):
+            headset[field] = headset[side] * rng.uniform(0.01, 0.99)
+
+    # The focal length may be extreme, and the coefficients then make up for it.
+    reach = 10.0 ** rng.choice([0, 0, rng.uniform(-50, 50), -51, 53.5])
+    headset["focal_length"] = corner_radius(headset) / reach
+    strength = rng.choice([0.1, 0.5, 3])
+    for color in COLORS:
+        curve = {f"k{n}": rng.uniform(-strength, strength) / reach**n / reach**n for n in (1, 2, 3)}
+        headset[color] = {"scale": rng.uniform(0.5, 1.5), **curve}
+    return headset
+
+
 def saved_rows(name):
     with open(f"out/{name}") as file:
         yield from csv.DictReader(file)
