@@ -57,12 +57,16 @@ pub fn Headset.curve(self, color: Color) -> Curve {
 // Where the lens sits, in pixels from the panel's top left corner.
 pub fn Headset.center(self) -> Vec2<F64> {
   claim 0.0 < result.x < F64(@width) and 0.0 < result.y < F64(@height)
+  claim if @center_x is some(x) { result.x == x } else { result.x == F64(@width) / 2.0 }
+  claim if @center_y is some(y) { result.y == y } else { result.y == F64(@height) / 2.0 }
 
   Vec2 { x: @center_x else (F64(@width) / 2.0), y: @center_y else (F64(@height) / 2.0) }
 }
 
 // The panel radius of the nearest edge.
 pub fn Headset.edge_radius(self) -> F64 {
+  claim result > 0.0
+
   // A circle of this radius around the lens's center crosses no edge, and touches one.
   claim {
     Vec2 { x, y } = @center()
@@ -78,15 +82,30 @@ pub fn Headset.edge_radius(self) -> F64 {
 pub fn Headset.corner_radius(self) -> F64 {
   claim result > @edge_radius()
 
-  // Apart from rounding, it's half the panel plus the lens's shift, both across and down.
+  // Apart from rounding, it's the longest of the four distances.
   claim {
-    (half_width, half_height) = (F64(@width) / 2.0, F64(@height) / 2.0)
-    squared = (half_width + (@center().x - half_width).abs()).powi(2)
-      + (half_height + (@center().y - half_height).abs()).powi(2)
+    (left, up) = (@center().x, @center().y)
+    (right, down) = (F64(@width) - left, F64(@height) - up)
+    squared = max(left * left, right * right) + max(up * up, down * down)
     (result * result).is_near(squared, squared * 1e-14)
   }
 
   Vec2 { x, y } = @center()
-  (across, down) = (max(x, F64(@width) - x), max(y, F64(@height) - y))
-  (across * across + down * down).sqrt()
+  longest_diagonal(x, F64(@width) - x, y, F64(@height) - y)
+}
+
+// The arguments are a point's distances from the four edges.
+fn longest_diagonal(left: F64, right: F64, up: F64, down: F64) -> F64 {
+  proved require 0.0 <= left <= 1e19 and 0.0 <= right <= 1e19 and (left >= 0.4 or right >= 0.4)
+  proved require 0.0 <= up <= 1e19 and 0.0 <= down <= 1e19 and (up >= 0.4 or down >= 0.4)
+  claim result > min(min(left, right), min(up, down))
+  claim {
+    squared = max(left * left, right * right) + max(up * up, down * down)
+    (result * result).is_near(squared, squared * 1e-14)
+  }
+
+  (width, height) = (max(left, right), max(up, down))
+  prove width * width == max(left * left, right * right)
+  prove height * height == max(up * up, down * down)
+  (width * width + height * height).sqrt()
 }

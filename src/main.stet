@@ -115,6 +115,18 @@ fn run(options: Options) {
       and identical(parsed, given)
   }
 
+  // So is the mesh, and nothing is saved until it's built too.
+  claim before Mesh.build(given, correction, tolerance, limit) {
+    tolerance == options.tolerance
+      and limit == (options.max_vertices else 65536)
+      and (last Headset.parse returned parsed and identical(parsed, given))
+      and (last Correction.build returned tables and identical(tables, correction))
+  }
+
+  claim before io.save(_) {
+    if options.mesh is not none { Mesh.build returned _ }
+  }
+
   headset_file = options.headset.path()
   described = Headset.parse(io.read(headset_file))
   built = Correction.build(described, options.tolerance)

@@ -15,7 +15,8 @@ import ./triangles { Point }
 pub data Vertex { view: Point, lit: [Point; 3] }
 
 // Evenly spaced vertices, numbered from `first`. The center is a ring of one.
-pub data Ring { view_radius: F64, rays: [Ray; 3], first: Int = 0, size: Int = 1 }
+pub data Ring { view_radius: F64, rays: [Ray; 3], first: Int = 0, size: RingSize = 1 }
+pub type RingSize = Int where it >= 1
 
 pub type NoMesh = too_many_vertices(limit: Int) | beyond_precision
 
@@ -31,8 +32,21 @@ const vertex_share = 0.01
 // A ring may fall short of how far it could be from the last one by this share.
 const gap_precision = 1.0 / 64.0
 
+pub spec fn are_numbered_in_order(rings: [Ring]) -> Bool {
+  rings.size >= 1
+    and rings[0].first == 0
+    and rings[0].size == 1
+    and every at in 1..rings.size { rings[at].first == rings[at - 1].first + rings[at - 1].size }
+}
+
 // Returns the rings from the center to the usable rim.
 pub fn lay_out(correction: Correction, tolerance: Positive, max_vertices: Int) -> List<Ring> {
+  claim if succeeds { are_numbered_in_order(result) }
+  claim if succeeds { result[result.size - 1].end() <= max_vertices }
+  claim if succeeds {
+    result[result.size - 1].view_radius == correction.usable.view_radius
+  }
+
   radius = correction.usable.view_radius
   planner = Planner {
     channels: correction.channels,
@@ -48,6 +62,8 @@ pub fn lay_out(correction: Correction, tolerance: Positive, max_vertices: Int) -
 
   var rings: List<Ring> = [center]
   loop {
+    invariant are_numbered_in_order(rings)
+
     inner = rings[rings.size - 1]
     if inner.end() > max_vertices { fail NoMesh.too_many_vertices(max_vertices) }
     if inner.view_radius == radius { return rings }
@@ -108,9 +124,13 @@ fn Planner.solve(self, view_radius: F64, inner: Ring, outer: [Ray; 3]) -> Ring {
 }
 
 fn Planner.farthest_ring(self, inner: Ring, rim: Ring) -> Ring {
+  claim if succeeds { result.first == inner.first + inner.size }
+
   var low = inner.view_radius, high = rim.view_radius
   var farthest: Ring? = none
   while high - low > (low - inner.view_radius) * gap_precision {
+    invariant if farthest is some(found) { found.first == inner.first + inner.size }
+
     middle = low + (high - low) / 2.0
     if not (low < middle < high) { break }
     if @fit(inner, @solve(middle, inner, rim.rays), 3) is some(ring) {

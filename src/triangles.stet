@@ -6,9 +6,15 @@ import ./old_lens { Curve, Positive }
 pub type Point = Vec2<F64>
 pub type Triangle = [Point; 3]
 
-// Returns whether (bx − ax)(cy − ay) − (by − ay)(cx − ax) is above 0, by more than its rounding. So
-// it's above 0 in exact numbers, as well as in floats.
+pub spec fn turn(a: Point, b: Point, c: Point) -> F64 {
+  (b.x - a.x) * (c.y - a.y) - (b.y - a.y) * (c.x - a.x)
+}
+
+// Returns whether the triangle's `turn` is above 0 by more than its rounding. So it's above 0 in
+// exact numbers, as well as in floats.
 pub fn is_unflipped(triangle: Triangle) -> Bool {
+  claim if result { turn(triangle[0], triangle[1], triangle[2]) > 0.0 }
+
   [a, b, c] = triangle
   (left, right) = ((b.x - a.x) * (c.y - a.y), (b.y - a.y) * (c.x - a.x))
   rounding = 4.0 * F64.epsilon() * (left.abs() + right.abs()) + F64.smallest_normal()
