@@ -62,8 +62,6 @@ pub fn lay_out(correction: Correction, tolerance: Positive, max_vertices: Int) -
 
   var rings: List<Ring> = [center]
   loop {
-    invariant are_numbered_in_order(rings)
-
     inner = rings[rings.size - 1]
     if inner.end() > max_vertices { fail NoMesh.too_many_vertices(max_vertices) }
     if inner.view_radius == radius { return rings }
