@@ -39,3 +39,7 @@ None.
   2.2e-308), or if the tolerance is under a trillionth of the view radius that its table would
   cover.
 - "The mesh needs more than N vertices" is about this program's layout. Another might need fewer.
+- The `--out` folder is made before `--mesh`'s path is judged. So a run that's refused for that path
+  may leave the folder empty, and FILE may be in a folder that was made on the way to it.
+- A symbolic link inside the `--out` folder can't lead out of it, even if `--mesh` names it. That
+  exits with 2, as "access is denied".

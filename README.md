@@ -4,7 +4,7 @@ A headset warps its picture to cancel the bending of its lenses. The old C modul
 forward lens formula, and an inverse that stops after three guesses. `lenswarp` keeps calling that
 formula, and replaces the inverse with a bracketed solver and an adaptive lookup table for each of
 red, green and blue. It detects folds, maps the pixel errors and color fringes of both versions, and
-recommends the usable viewing radius.
+recommends the usable viewing radius. It can also save a warp mesh for a renderer to draw.
 
 ## Running it
 It needs a C compiler to build, and the folder tmp/main.foreign beside it to run.
@@ -12,6 +12,7 @@ It needs a C compiler to build, and the folder tmp/main.foreign beside it to run
     stet build
     tmp/main headsets/wide.json
     tmp/main headsets/folding.json --tolerance 0.01 --out tmp/folding
+    tmp/main headsets/wide.json --mesh tmp/mesh.json
 
 The first run prints:
 
@@ -39,7 +40,7 @@ The first run prints:
 Everything is in pixels. A *panel radius* is where a pixel is lit, and a *view radius* is where the
 eye sees it. The *error* is how far the worst color is seen from its target, and the *fringe* is how
 far apart the colors are seen. A *fold* is where the lens curve stops rising, so that it has no
-inverse. `--tolerance` is the largest error that the tables may have, 0.05 by default.
+inverse. `--tolerance` is the largest error that the tables and the mesh may have, 0.05 by default.
 
 `--out FOLDER` saves three files:
 
@@ -49,9 +50,34 @@ inverse. `--tolerance` is the largest error that the tables may have, 0.05 by de
 | placements.csv | The panel radius that each version lights for each color, with the error and the fringe, at 2,001 view radii |
 | maps.svg | For each version, a map of the errors, a map of the fringes, and a test pattern as the eye sees it |
 
-It exits with 1 if 64-bit floats can't solve a curve to the tolerance, and with 2 for a wrong
-option, a wrong headset file, a file that can't be read or saved, or an `--out` that would replace
-the headset file.
+Each file is replaced whole, but one at a time. If a save is interrupted, as by a kill or a full
+disk, new files may be left beside old ones, so run the command again.
+
+It exits with 1 if 64-bit floats can't hold a curve or the mesh to the tolerance, or if the mesh
+needs too many vertices. It exits with 2 for a wrong option, a wrong headset file, a file that can't
+be read or saved, an `--out` or a `--mesh` that would replace the headset file, or a `--mesh` that
+would replace a file of `--out`.
+
+## The mesh
+`--mesh FILE` saves triangles that fill the usable circle, but for a sliver at its rim no wider than
+the tolerance. FILE's folder must exist or be the `--out` folder.
+
+    {"vertices": [[view_x, view_y, red_x, red_y, green_x, green_y, blue_x, blue_y], …],
+     "triangles": [[a, b, c], …]}
+
+A vertex has a view position, measured from the view's center, and the panel position that each
+color lights for it, measured from the panel's top left corner. In both, x goes rightward and y
+downward. Vertex 0 is the center. A triangle lists three vertices, numbered from 0. Draw it once for
+each color, interpolating linearly, and every point of it is seen within tolerance. In the view and
+in each color, (bx − ax)(cy − ay) − (by − ay)(cx − ax) is above 0.
+
+`--max-vertices N` is the most that the renderer takes, from 4 to 1000000, and 65536 by default. It
+never changes the mesh: one that doesn't fit is refused. The samples need this many:
+
+| Tolerance | wide.json | folding.json |
+|-|-:|-:|
+| 0.5 | 2,251 | 1,387 |
+| 0.05 | 20,443 | 11,803 |
 
 ## The headset file
 See [headsets/wide.json](headsets/wide.json). `width` and `height` are one eye's panel, and
@@ -82,8 +108,12 @@ Each color has a `scale` (1 by default) and `k1`, `k2` and `k3` (0 by default), 
   a curve that's level from the edge to its table's end, as when it folds a hair past the edge. Such
   folds are only tested.
 
-It's also proved that nothing is saved until all three tables are built, and that each file is
-checked not to be the headset file before it's saved.
+It's also proved that:
+- The edge is the nearest to the lens's center, and the corner the farthest, apart from rounding.
+- A mesh is built for the headset, tables and tolerance of its run, and has no more vertices than
+  `--max-vertices`. Its vertex 0 is view (0, 0), lit at the lens's center in every color.
+- Nothing is saved until all three tables are built, and the mesh too if one was asked for.
+- Each file is checked not to be the headset file before it's saved.
 
 **Checked on every run,** with a proof that no entry gets into a table without passing:
 - Both columns of a table are strictly increasing.
@@ -92,13 +122,24 @@ checked not to be the headset file before it's saved.
 
 The C formula is also checked to see the center at the center, and the usable radius to be above 0.
 
-The proofs start from the headset once it's parsed, and stop at the tables and the radius in memory.
+With a proof that no mesh is built without passing, these are checked in each color:
+- Every vertex is on the panel, and not past that color's detected fold.
+- No triangle is flipped, on the panel or in the view.
+- A bound on the error over each whole triangle is within tolerance. The bound itself is only tested.
+  It expands its own copy of the formula, so a change to legacy/lens.c has to be made in
+  src/triangles.stet too.
+
+The proofs start from the headset once it's parsed, and stop at the tables, the radius and the mesh
+in memory.
 
 **Only tested:**
-- That the headset file is read correctly, and that the tables do get built.
+- That the headset file is read correctly, and that the tables and the mesh do get built.
 - That the search detects every fold, and in the right place, even where the slope only just reaches
   zero.
 - That the pixels between entries are within tolerance.
+- That the bound on a triangle's error is never under what the C formula shows.
+- That the mesh fills the usable circle and stays inside it, with no gaps or overlaps.
+- That `--mesh` never replaces a file of `--out`.
 - The C code, the comparison, and all that's printed or saved.
 
 These scripts check the built program against test/model.py, which has a separate copy of the
@@ -110,7 +151,12 @@ formula, and counts folds in exact fractions:
 | test/random_headsets.py | The folds, tables and usable radius of 180 random headsets, wide and tall, a third of them off center |
 | test/grazing_folds.py | Where the tables end, for 180 random curves that only just fold, or nearly do |
 | test/saved_comparison.py | Each row of placements.csv, each printed error and fringe, and each disc of maps.svg |
+| test/saved_meshes.py | Each of the mesh's rules, for the samples and 80 random headsets. In a large mesh, errors are probed in a sample of the triangles |
+| test/largest_mesh.sh | The same, for a mesh of 970,000 vertices |
 | slow/finest_tolerance.sh | The largest tables |
 
+test/mesh_paths.py tries links and other spellings of `--mesh` and `--out` on a real disk.
+
 The largest tables have two million entries and take about 80 seconds to build, where the default
-tolerance takes under a tenth of a second.
+tolerance takes under a tenth of a second. A mesh takes about 0.2 seconds at the default tolerance.
+One of a million vertices takes about 4 seconds and 500 MB of memory, and its file is 190 MB.
