@@ -1,11 +1,11 @@
 // The warp mesh that a renderer draws. The rings propose it, and it's kept only if its numbers,
 // just as they'll be saved, pass the checks here.
-import arrays
 import ./correction { Channel, Correction }
 import ./headset { Headset }
 import ./old_lens { Positive }
 import ./rings { NoMesh, Vertex }
 import ./triangles { Point, is_seen_within, is_unflipped, turn }
+import ./triples
 
 // Its lit points are measured from the panel's top left corner.
 pub type Mesh { pub readonly vertices: List<Vertex>, pub readonly triangles: List<[Int; 3]> }
@@ -68,7 +68,7 @@ pub fn Mesh.build(
     (inner, outer) = (layout[at - 1], layout[at])
     for number in outer.first..outer.end() {
       Vertex { view, lit } = outer.vertex(number)
-      mesh.vertices.push(Vertex { view, lit: arrays.map(lit, offset => center + offset) })
+      mesh.vertices.push(Vertex { view, lit: triples.map(lit, offset => center + offset) })
     }
 
     for side in 0..inner.size { mesh.triangles.append(rings.sector(inner, outer, side)) }

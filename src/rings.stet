@@ -3,13 +3,13 @@
 // A ring's size is a multiple of the size of the ring inside it. So it has a vertex straight out
 // from each of that ring's, and no triangle between them can flip, however close together they are.
 // It also makes the sectors between two rings all alike, so trying one is enough.
-import arrays
 import math { pi, tau }
 import vectors { Vec2 }
 import ./correction { Channel, Correction }
 import ./old_lens { Positive, Ray }
 import ./solver
 import ./triangles { Point }
+import ./triples
 
 // To be seen at `view`, red, green and blue are lit at these points.
 pub data Vertex { view: Point, lit: [Point; 3] }
@@ -56,9 +56,10 @@ pub fn lay_out(correction: Correction, tolerance: Positive, max_vertices: Int) -
 
   least_rim_size = rim_size(radius, planner.allowed).to_int(3, max_vertices)
     else fail NoMesh.too_many_vertices(max_vertices)
-  center_rays = arrays.map(correction.channels, channel => channel.table.entries[0].ray)
+  center_rays = triples.map([0, 1, 2], at => correction.channels[at].table.entries[0].ray)
   center = Ring { view_radius: 0.0, rays: center_rays }
-  rim = planner.solve(radius, center, arrays.map(correction.channels, outermost_ray))
+  limits = triples.map([0, 1, 2], at => outermost_ray(correction.channels[at]))
+  rim = planner.solve(radius, center, limits)
 
   var rings: List<Ring> = [center]
   loop {
@@ -89,7 +90,7 @@ pub fn Ring.end(self) -> Int { @first + @size }
 pub fn Ring.vertex(self, number: Int) -> Vertex {
   angle = tau * (F64(number - @first) / F64(@size))
   direction = Vec2 { x: angle.cos(), y: angle.sin() }
-  lit = arrays.map(@rays, ray => direction.scale(ray.panel))
+  lit = triples.map(@rays, ray => direction.scale(ray.panel))
   Vertex { view: direction.scale(@view_radius), lit }
 }
 
@@ -113,7 +114,7 @@ data Planner { channels: [Channel], allowed: Positive, precision: F64 }
 
 // Returns a ring at `view_radius`, lit between `inner` and `outer`, for `fit` to give a size.
 fn Planner.solve(self, view_radius: F64, inner: Ring, outer: [Ray; 3]) -> Ring {
-  rays = arrays.map([0, 1, 2], at => {
+  rays = triples.map([0, 1, 2], at => {
     solver.solve(@channels[at].curve, view_radius, inner.rays[at], outer[at], @precision)
       else fail NoMesh.beyond_precision
   })
@@ -151,13 +152,13 @@ fn Planner.fit(self, inner: Ring, outer: Ring, least_size: Int) -> Ring? {
 }
 
 fn Planner.has_short_sides(self, ring: Ring) -> Bool {
-  side = arrays.map([0, 1, 1], position => ring.vertex(ring.number(position)))
+  side = triples.map([0, 1, 1], position => ring.vertex(ring.number(position)))
   @is_seen_within(side, @allowed * side_share)
 }
 
 fn Planner.can_join(self, inner: Ring, outer: Ring) -> Bool {
   sector(inner, outer, 0).all(numbers => {
-    corners = arrays.map(numbers, number => {
+    corners = triples.map(numbers, number => {
       if number < outer.first { inner.vertex(number) } else { outer.vertex(number) }
     })
 
@@ -166,9 +167,9 @@ fn Planner.can_join(self, inner: Ring, outer: Ring) -> Bool {
 }
 
 fn Planner.is_seen_within(self, corners: [Vertex; 3], allowed: Positive) -> Bool {
-  view = arrays.map(corners, corner => corner.view)
+  view = triples.map(corners, corner => corner.view)
   [0, 1, 2].all(at => {
-    lit = arrays.map(corners, corner => corner.lit[at])
+    lit = triples.map(corners, corner => corner.lit[at])
     triangles.is_seen_within(@channels[at].curve, lit, view, allowed)
   })
 }

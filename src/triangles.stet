@@ -1,5 +1,4 @@
 // What has to be true of one of the mesh's triangles, at every point of it.
-import arrays
 import vectors { Vec2 }
 import ./old_lens { Curve, Positive }
 
@@ -37,9 +36,8 @@ pub fn is_seen_within(curve: Curve, lit: Triangle, view: Triangle, tolerance: Po
   // units of the tolerance.
   reach = lit.map(corner => corner.x.hypot(corner.y)).max() else panic("there are three corners")
   r2 = (reach / curve.focal_length).powi(2)
-  terms = arrays.map(
-    [1.0, curve.k1 * r2, curve.k2 * r2 * r2, curve.k3 * r2 * r2 * r2],
-    term => term * curve.scale * (reach / tolerance),
+  terms = [1.0, curve.k1 * r2, curve.k2 * r2 * r2, curve.k3 * r2 * r2 * r2].map(
+    term => term * curve.scale * (reach / tolerance)
   )
 
   x = Patch.across(lit, corner => corner.x / reach)

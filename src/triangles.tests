@@ -1,7 +1,7 @@
-import arrays
 import vectors { vec2 }
 import ./old_lens { OldLens }
 import ./samples { Hundredths, Shape, flat, pincushion }
+import ./triples
 
 test "a triangle is flipped if it turns the other way, or if floats can't tell which way" {
   (a, b, c) = (vec2(1.0, 1.0), vec2(3.0, 1.0), vec2(1.0, 2.0))
@@ -38,8 +38,8 @@ test "no triangle passes at a tolerance that the C formula shows it to miss" (
   is_small: Bool,
 ) {
   (start, step) = if is_small { (vec2(600.0, -300.0), 0.2) } else { (vec2(0.5, 0.0), 10.0) }
-  lit = arrays.map(corners, ((x, y)) => start + vec2(F64(x), F64(y)).scale(step))
-  view = arrays.map(lit, corner => seen(shape.curve(), corner))
+  lit = triples.map(corners, ((x, y)) => start + vec2(F64(x), F64(y)).scale(step))
+  view = triples.map(lit, corner => seen(shape.curve(), corner))
   worst = worst_probe(shape.curve(), lit, view)
   if worst > 0.0 { expect not is_seen_within(shape.curve(), lit, view, worst) }
 }
@@ -47,12 +47,12 @@ test "no triangle passes at a tolerance that the C formula shows it to miss" (
 test "a small triangle passes at little more than its worst error, on a curve of any size" {
   lit = [vec2(700.0, 100.0), vec2(712.0, 95.0), vec2(708.0, 115.0)]
   curve = each(pincushion, Curve { ..flat, scale: 2.0, k1: -0.1 }, Curve { ..flat, k3: 0.3 })
-  view = arrays.map(lit, corner => seen(curve, corner))
+  view = triples.map(lit, corner => seen(curve, corner))
   worst = worst_probe(curve, lit, view)
 
   size = each(1.0, 1e-200, 1e200)
   scaled = Curve { ..curve, scale: curve.scale * size }
-  scaled_view = arrays.map(view, corner => corner.scale(size))
+  scaled_view = triples.map(view, corner => corner.scale(size))
   expect is_seen_within(scaled, lit, scaled_view, worst * size * 1.2)
   expect not is_seen_within(scaled, lit, scaled_view, worst * size)
 }
