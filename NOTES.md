@@ -1,7 +1,11 @@
 # Notes
 
 ## Open questions
-None.
+- Is refusing right where `--decimals` would break rule 1, 3, 4, 6 or 8? The ticket doesn't lift
+  those rules, so they win. At the default tolerance, wide.json is refused with 0 to 2 decimals, and
+  folding.json with 0 or 1.
+- Is it enough that rounded tables keep rules 4 and 8 out to the usable radius *as it's printed*? At
+  the exact radius, up to 0.1 px further out, even the ticket's case 3 is 1e-10 px off the panel.
 
 ## Rules that must always hold
 1. A table's entries are strictly increasing, so the picture never doubles back on itself.
@@ -43,3 +47,11 @@ None.
   may leave the folder empty, and FILE may be in a folder that was made on the way to it.
 - A symbolic link inside the `--out` folder can't lead out of it, even if `--mesh` names it. That
   exits with 2, as "access is denied".
+- `--decimals N`, from 0 to 9, needs `--out`, and changes the contents of no file but tables.csv.
+  Each radius there is the nearest number with N decimals, and no row is dropped or nudged.
+- A half rounds up if the 64-bit float is exactly a half, as 609.375 is. The float for 999.55 is a
+  little under that, so with one decimal it's 999.5.
+- Rounded tables are judged as they read back into 64-bit floats. The run is refused, with exit code
+  1, if a column stops increasing, if an entry or a pixel between two is out of tolerance, or if the
+  printed usable radius is past a table's end, or is lit past the panel's edge or a fold.
+- Outside the usable radius, a table's last row may round up past its fold or the panel's corner.
