@@ -11,15 +11,29 @@ const rounding_margin = 8.0 * F64.epsilon()
 pub fn find_first(curve: Curve, panel_radius: F64) -> Ray? {
   claim if result is some(fold) { identical(fold.curve, curve) }
 
-  // This is the derivative of legacy/lens.c's formula, as a polynomial in (radius / focal length)².
-  // Only its sign matters, so it's scaled down if it or its own derivatives could have an infinite
-  // coefficient. Otherwise it's left alone, since a tiny coefficient would lose its digits.
-  could_overflow = [curve.k1, curve.k2, curve.k3].any(k => k.abs() > F64.max_value() / 64.0)
-  unit = if could_overflow { 1.0 / 64.0 } else { 1.0 }
-  slope = [unit, 3.0 * unit * curve.k1, 5.0 * unit * curve.k2, 7.0 * unit * curve.k3]
-  least_slope = slope.map(coefficient => coefficient - coefficient.abs() * rounding_margin)
+  least_slope =
+    slope_minus(curve, 0.0).map(coefficient => coefficient - coefficient.abs() * rounding_margin)
+  Ray.through(curve, try sign_changes(curve, least_slope, panel_radius).first())
+}
 
+// Returns each panel radius within `panel_radius` where the curve's slope passes through `slope`.
+pub fn find_slope(curve: Curve, slope: F64, panel_radius: F64) -> List<F64> {
+  sign_changes(curve, slope_minus(curve, slope), panel_radius)
+}
+
+// The derivative of legacy/lens.c's formula, less `level`, as a polynomial in
+// (radius / focal length)². Only its sign matters, so it's scaled down if it or its own derivatives
+// could have an infinite coefficient. Otherwise it's left alone, since a tiny coefficient would
+// lose its digits.
+fn slope_minus(curve: Curve, level: F64) -> [F64; 4] {
+  Curve { scale, k1, k2, k3, .. } = curve
+  could_overflow = [level / scale, k1, k2, k3].any(k => k.abs() > F64.max_value() / 64.0)
+  unit = if could_overflow { 1.0 / 64.0 } else { 1.0 }
+  [unit - unit * level / scale, 3.0 * unit * k1, 5.0 * unit * k2, 7.0 * unit * k3]
+}
+
+// Returns the panel radii at which a polynomial in (radius / focal length)² changes sign.
+fn sign_changes(curve: Curve, coefficients: [F64], panel_radius: F64) -> List<F64> {
   end = (panel_radius / curve.focal_length).powi(2)
-  first = try polynomial.sign_changes(least_slope, end).first()
-  Ray.through(curve, first.sqrt() * curve.focal_length)
+  polynomial.sign_changes(coefficients, end).map(change => change.sqrt() * curve.focal_length)
 }
