@@ -1,5 +1,6 @@
 // One color's lookup table, which has more entries where its curve bends more.
 import math { pi }
+import ./folds
 import ./old_lens { Curve, Positive, Ray }
 import ./solver
 
@@ -27,6 +28,15 @@ pub type Table {
 
 // 64-bit floats can't hold this curve to this tolerance.
 pub data BeyondPrecision {}
+
+// How many digits a rounded radius has after the point.
+pub type Decimals = Int where 0 <= it <= 9
+
+// What rounding would do to a table.
+pub table Damage   | message: LogLine {
+  not_increasing   | "wouldn't be strictly increasing"
+  out_of_tolerance | "would be out of tolerance"
+}
 
 // A tolerance under this share of the largest view radius would be lost in the formula's rounding.
 const finest_relative_tolerance = 1e-12
@@ -104,6 +114,43 @@ pub fn Table.panel_radius(self, view_radius: F64) -> F64? {
 
   // Rounding could overshoot the outer entry, which may be a fold.
   if radius < outer.ray.panel { radius } else { outer.ray.panel }
+}
+
+// Returns the table as it reads back once each radius is written with this many decimals. Fails
+// with the `Damage` if that breaks one of a table's rules.
+pub fn Table.rounded(self, decimals: Decimals) -> Table {
+  var rounded = Table { curve: @curve, tolerance: @tolerance, entries: [@entries[0]] }
+  for at in 1..@entries.size {
+    previous = rounded.last()
+    next = Entry {
+      target: round_radius(@entries[at].target, decimals),
+      ray: Ray.through(@curve, round_radius(@entries[at].ray.panel, decimals)),
+    }
+
+    if not previous.precedes(next) { fail Damage.not_increasing }
+    is_accurate = next.ray.view.is_near(next.target, @tolerance)
+      and are_peaks_within(@curve, previous, next, @tolerance)
+    if not is_accurate { fail Damage.out_of_tolerance }
+    rounded.entries.push(next)
+  }
+
+  rounded
+}
+
+// This goes through the text, so that the number that's checked is the one that's saved.
+fn round_radius(radius: F64, decimals: Decimals) -> F64 {
+  radius.to_fixed(decimals).to_float() else panic("a table's radii are finite")
+}
+
+// Between two entries, the error peaks where the curve is as steep as the line that joins them.
+// Unlike `can_interpolate`, this keeps no margin, so it refuses no line that's within tolerance.
+fn are_peaks_within(curve: Curve, inner: Entry, outer: Entry, tolerance: Positive) -> Bool {
+  slope = (outer.target - inner.target) / (outer.ray.panel - inner.ray.panel)
+  peaks = folds.find_slope(curve, slope, outer.ray.panel).filter(peak => peak > inner.ray.panel)
+  peaks.all(peak => {
+    target = inner.target + slope * (peak - inner.ray.panel)
+    Ray.through(curve, peak).view.is_near(target, tolerance)
+  })
 }
 
 // Adds `next`, after as many entries as it takes to get there within tolerance.
