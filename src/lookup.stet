@@ -36,6 +36,9 @@ pub type Decimals = Int where 0 <= it <= 9
 pub table Damage   | message: LogLine {
   not_increasing   | "wouldn't be strictly increasing"
   out_of_tolerance | "would be out of tolerance"
+  too_short        | "would end inside the usable radius"
+  past_edge        | "would light the usable radius off the panel"
+  past_fold        | "would light the usable radius past its fold"
 }
 
 // A tolerance under this share of the largest view radius would be lost in the formula's rounding.

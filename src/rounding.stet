@@ -1,0 +1,40 @@
+// The three tables with fewer decimals. They're kept only if the usable radius still suits them.
+import ./correction { Channel, Correction }
+import ./headset { Color }
+import ./lookup { Damage, Decimals, Table }
+import ./report
+
+pub type RoundedTables { pub readonly decimals: Decimals, pub readonly tables: [Table; 3] }
+
+pub data TooFewDecimals { decimals: Decimals, color: Color, damage: Damage }
+
+// A lookup's own rounding can put it this many times too far out. Without allowing for that, a line
+// that meets the panel's edge exactly at the usable radius could be refused.
+const lookup_slack = 1.0 + 1e-15
+
+pub fn RoundedTables.build(correction: Correction, decimals: Decimals) -> RoundedTables {
+  // The exact usable radius won't do. It's often an entry's own, so even the ninth decimal of that
+  // entry could put it off the panel.
+  rim = report.printed_radius(correction.usable.view_radius)
+  red = round_channel(correction.channels[0], decimals, rim)
+  green = round_channel(correction.channels[1], decimals, rim)
+  blue = round_channel(correction.channels[2], decimals, rim)
+  RoundedTables { decimals, tables: [red, green, blue] }
+}
+
+fn round_channel(channel: Channel, decimals: Decimals, rim: F64) -> Table {
+  {
+    rounded = channel.table.rounded(decimals)
+    check_rim(channel, rounded, rim)
+    rounded
+  } catch damage {
+    fail TooFewDecimals { decimals, color: channel.color, damage }
+  }
+}
+
+// The table is increasing, so nothing inside the view radius `rim` is lit further out than it is.
+fn check_rim(channel: Channel, rounded: Table, rim: F64) {
+  lit = rounded.panel_radius(rim) else fail Damage.too_short
+  if lit > channel.edge.panel * lookup_slack { fail Damage.past_edge }
+  if channel.fold is some(fold) and lit > fold.panel { fail Damage.past_fold }
+}
