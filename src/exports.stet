@@ -1,21 +1,33 @@
 // The CSV and JSON files. Numbers keep all their digits, since rounding could make two entries
-// equal, or flip a triangle.
+// equal, or flip a triangle. The exception is `RoundedTables`, which have been checked for that.
 import csv
 import json { Json }
 import ./comparison { Comparison, Flaw, Version }
 import ./correction { Correction }
+import ./lookup { Decimals }
 import ./mesh { Mesh }
+import ./rounding { RoundedTables }
 
-pub fn tables(correction: Correction) -> Text {
+pub fn tables(correction: Correction, rounded: RoundedTables? = none) -> Text {
   var writer = csv.Writer.for_programs(',', :lf)
   writer.write_row(["color", "view_radius", "panel_radius"])
-  for channel in correction.channels {
-    for entry in channel.table.entries {
-      writer.write_row([channel.color.name, "{entry.target}", "{entry.ray.panel}"])
+  for at, channel in correction.channels {
+    table = if rounded is some(all) { all.tables[at] } else { channel.table }
+    for entry in table.entries {
+      writer.write_cell(channel.color.name)
+      for radius in [entry.target, entry.ray.panel] {
+        writer.write_cell(radius_cell(radius, rounded?.decimals))
+      }
+
+      writer.end_row()
     }
   }
 
   writer.take_text()
+}
+
+fn radius_cell(radius: F64, decimals: Decimals?) -> Text {
+  if decimals is some(places) { radius.to_fixed(places) } else { "{radius}" }
 }
 
 // Each color's column has the panel radius that the version lights.

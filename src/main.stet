@@ -1,4 +1,5 @@
-// lenswarp [--tolerance PIXELS] [--out FOLDER] [--mesh FILE [--max-vertices N]] HEADSET
+// lenswarp [--tolerance PIXELS] [--out FOLDER [--decimals N]] [--mesh FILE [--max-vertices N]]
+//   HEADSET
 import cli
 import file_details
 import io
@@ -7,11 +8,13 @@ import ./comparison { Comparison }
 import ./correction { Correction, Unsolvable }
 import ./exports
 import ./headset { Headset }
+import ./lookup { Decimals }
 import ./maps
 import ./mesh { Mesh }
 import ./old_lens { Positive }
 import ./report
 import ./rings { NoMesh }
+import ./rounding { RoundedTables, TooFewDecimals }
 
 type VertexLimit = Int where 4 <= it <= 1_000_000
 const default_max_vertices = 65536
@@ -21,14 +24,18 @@ data Options {
   headset: cli.File,           // a JSON file that describes the panel and the lens
   tolerance: Positive = 0.05,  // how far from its target a pixel may be seen
   out: cli.File?,              // where to save tables.csv, placements.csv and maps.svg
+  decimals: Decimals?,         // round tables.csv to N digits after the point
   mesh: cli.File?,             // where to save a warp mesh, as JSON
   max_vertices: VertexLimit?,  // the most that the mesh may have, 65536 by default
-} where max_vertices is none or mesh is not none, "--max-vertices needs --mesh"
+}
+  where decimals is none or out is not none, "--decimals needs --out",
+    max_vertices is none or mesh is not none, "--max-vertices needs --mesh"
 
 Options is cli.Cli {
   headset as "HEADSET",
   tolerance as "-t --tolerance PIXELS",
   out as "-o --out FOLDER",
+  decimals as "--decimals N",
   mesh as "--mesh FILE",
   max_vertices as "--max-vertices N"
 }
@@ -79,6 +86,7 @@ fn save(
   folder: Path,
   headset_file: Path,
   built: Correction,
+  rounded: RoundedTables?,
   compared: Comparison,
   mesh_output: MeshOutput?,
 ) {
@@ -102,7 +110,7 @@ fn save(
     output.save(headset_file)
   }
 
-  io.save(tables_file, exports.tables(built))
+  io.save(tables_file, exports.tables(built, rounded))
   io.save(placements_file, exports.placements(compared))
   io.save(maps_file, maps.svg(built, compared))
 }
@@ -130,6 +138,7 @@ fn run(options: Options) {
   headset_file = options.headset.path()
   described = Headset.parse(io.read(headset_file))
   built = Correction.build(described, options.tolerance)
+  rounded = options.decimals.map(decimals => RoundedTables.build(built, decimals))
   compared = comparison.compare(built)
   mesh_output: MeshOutput? = if options.mesh is some(file) {
     limit = options.max_vertices else default_max_vertices
@@ -139,7 +148,7 @@ fn run(options: Options) {
   }
 
   if options.out is some(folder) {
-    save(folder.path(), headset_file, built, compared, mesh_output)
+    save(folder.path(), headset_file, built, rounded, compared, mesh_output)
   } else if mesh_output is some(output) {
     output.save(headset_file)
   }
@@ -154,6 +163,10 @@ fn main() -> u8 {
       Unsolvable(e) => io.report(
         1,
         "lenswarp: the {e.color.name} curve can't be solved to this tolerance in 64-bit floats",
+      )
+      TooFewDecimals(e) => io.report(
+        1,
+        "lenswarp: --decimals {e.decimals} is too few: the {e.color.name} table {e.damage.message}",
       )
       NoMesh(:too_many_vertices(limit)) =>
         io.report(1, "lenswarp: the mesh needs more than {limit} vertices at this tolerance")

@@ -299,3 +299,154 @@ test "--mesh never replaces a file of --out, even one that isn't there yet" with
     }
   })
 }
+
+const fine_folding_summary = """
+  Usable viewing radius: 1099.6 px (98.4° across), just short of the fold in blue.
+  The old inverse is within 0.05 px up to 417.3 px.
+
+  Color  Entries  Table covers  Fold
+  red         93     1161.8 px  at panel radius 1052.7 px
+  green       92     1144.8 px  at panel radius 1033.8 px
+  blue        92     1122.1 px  at panel radius 1002.4 px
+
+  The worst in each ring, in pixels:
+  Out to  old error  new error  old fringe  new fringe
+   109.9      0.000      0.033       0.000       0.013
+   219.9      0.000      0.018       0.000       0.017
+   329.8      0.008      0.023       0.004       0.022
+   439.8      0.072      0.025       0.025       0.024
+   549.8      0.309      0.025       0.078       0.024
+   659.7      0.728      0.023       0.106       0.022
+   769.7      0.917      0.036       0.099       0.033
+   879.7      0.917      0.028       0.348       0.028
+   989.6      0.402      0.035       0.346       0.034
+  1099.6       lost      0.035        lost       0.033
+
+  """
+
+const coarse_shifted_summary = """
+  Usable viewing radius: 1322.6 px (93.2° across), where red meets the panel's edge.
+  The old inverse is within 0.5 px up to 690.4 px.
+
+  Color  Entries  Table covers  Fold
+  red         58     2884.8 px  none
+  green       59     3002.1 px  none
+  blue        60     3285.2 px  none
+
+  The worst in each ring, in pixels:
+  Out to  old error  new error  old fringe  new fringe
+   132.2      0.000      0.320       0.000       0.094
+   264.5      0.000      0.272       0.000       0.138
+   396.7      0.003      0.323       0.002       0.272
+   529.0      0.038      0.369       0.022       0.352
+   661.3      0.328      0.165       0.171       0.144
+   793.5      1.921      0.185       0.914       0.147
+   925.8      8.248      0.197       3.621       0.183
+  1058.0     27.467      0.199      11.117       0.198
+  1190.3     73.806      0.198      27.247       0.187
+  1322.6    164.571      0.192      54.227       0.168
+
+  """
+
+const unbent_summary = """
+  Usable viewing radius: 594.0 px (73.2° across), where red meets the panel's edge.
+  The old inverse is within 0.05 px up to 594.0 px.
+
+  Color  Entries  Table covers  Fold
+  red          3      990.0 px  none
+  green        3     1000.0 px  none
+  blue         3     1015.6 px  none
+
+  The worst in each ring, in pixels:
+  Out to  old error  new error  old fringe  new fringe
+    59.4      0.000      0.000       0.000       0.000
+   118.8      0.000      0.000       0.000       0.000
+   178.2      0.000      0.000       0.000       0.000
+   237.6      0.000      0.000       0.000       0.000
+   297.0      0.000      0.000       0.000       0.000
+   356.4      0.000      0.000       0.000       0.000
+   415.7      0.000      0.000       0.000       0.000
+   475.2      0.000      0.000       0.000       0.000
+   534.6      0.000      0.000       0.000       0.000
+   594.0      0.000      0.000       0.000       0.000
+
+  """
+
+const coarse_unbent_summary = unbent_summary.replace("within 0.05", "within 0.5")
+
+const unbent = `{"width": 1200, "height": 1600, "focal_length": 800, `
+  + `"red": {"scale": 0.99}, "green": {}, "blue": {"scale": 1.015625}}`
+
+test "--decimals rounds tables.csv, and prints the same summary" with scenarios {
+  (command, summary, rows) = each(
+    (
+      "wide --decimals 5",
+      wide_summary,
+      "red,0.00000,0.00000 red,85.83870,86.26965 red,1373.41913,1080.00000",
+    ),
+    ("folding --decimals 3", fine_folding_summary, "red,0.000,0.000 blue,1122.108,1002.450"),
+    (
+      "unbent --decimals 2",
+      unbent_summary,
+      "blue,0.00,0.00 blue,609.38,600.00 blue,1015.63,1000.00",
+    ),
+    (
+      "unbent --decimals 0 --tolerance 0.5",
+      coarse_unbent_summary,
+      "blue,0,0 blue,609,600 blue,1016,1000",
+    ),
+  )
+
+  with_tool(() => {
+    write_file("unbent", unbent)
+    expect run_command("{command} --out results") == CommandResult { stdout: summary }
+    tables = read_file("results/tables.csv") else panic("it was saved")
+    expect tables.starts_with("color,view_radius,panel_radius\n")
+    for row in rows.words() { expect tables.contains("\n{row}\n") }
+  })
+}
+
+test "--decimals changes no other file" with scenarios {
+  with_tool(() => {
+    write_file("shifted", wide_with(`"center_x": 1105, "center_y": 1059`))
+    expect run_command("shifted --out results --decimals 9 -t 0.5 --mesh results/mesh.json")
+      == CommandResult { stdout: coarse_shifted_summary }
+    expect run_command("shifted --out plain -t 0.5 --mesh plain/mesh.json").exit_code == 0
+    for name in ["tables.csv", "placements.csv", "maps.svg", "mesh.json"] {
+      expect (read_file("results/{name}") == read_file("plain/{name}")) == (name != "tables.csv")
+    }
+  })
+}
+
+test "--decimals needs --out" with scenarios {
+  with_tool(() => {
+    expect run_command("wide --decimals 5" + each("", " --mesh mesh.json"))
+      == CommandResult { exit_code: 2, stderr: "lenswarp: --decimals needs --out (see --help)\n" }
+    expect read_file("mesh.json") is none
+  })
+}
+
+test "a run whose decimals are refused saves no file and prints no summary" with scenarios {
+  (command, exit_code, message) = each(
+    ("wide --decimals 10", 2, "must be 0 to 9 (see --help)"),
+    ("wide --decimals -1", 2, "must be 0 to 9 (see --help)"),
+    ("wide --decimals 2.5", 2, "has to be an integer (see --help)"),
+    ("wide --decimals 0", 1, "0 is too few: the red table would be out of tolerance"),
+    // Here every entry is within tolerance, but some pixels between them aren't.
+    ("wide --decimals 2", 1, "2 is too few: the blue table would be out of tolerance"),
+    ("speck --decimals 9", 1, "9 is too few: the red table wouldn't be strictly increasing"),
+    (
+      "wide --decimals 0 -t 50",
+      1,
+      "0 is too few: the red table would light the usable radius off the panel",
+    ),
+  )
+
+  with_tool(() => {
+    write_file("speck", wide_with(`"center_x": 1e-200`))
+    for name in out_names { write_file("results/{name}", "old") }
+    expect run_command("{command} --out results --mesh m")
+      == CommandResult { exit_code: u8(exit_code), stderr: "lenswarp: --decimals {message}\n" }
+    expect read_file("m") is none and out_names.all(name => read_file("results/{name}") == "old")
+  })
+}
