@@ -122,8 +122,13 @@ pub fn Table.panel_radius(self, view_radius: F64) -> F64? {
 // Returns the table as it reads back once each radius is written with this many decimals. Fails
 // with the `Damage` if that breaks one of a table's rules.
 pub fn Table.rounded(self, decimals: Decimals) -> Table {
+  claim if succeeds { result.is_rounding_of(self, decimals) }
+
   var rounded = Table { curve: @curve, tolerance: @tolerance, entries: [@entries[0]] }
   for at in 1..@entries.size {
+    invariant rounded.entries.size == at
+    invariant every i in 1..at { rounded.entries[i].is_rounding_of(@entries[i], decimals) }
+
     previous = rounded.last()
     next = Entry {
       target: round_radius(@entries[at].target, decimals),
@@ -138,6 +143,18 @@ pub fn Table.rounded(self, decimals: Decimals) -> Table {
   }
 
   rounded
+}
+
+pub spec fn Table.is_rounding_of(self, exact: Table, decimals: Decimals) -> Bool {
+  identical(@curve, exact.curve)
+    and @tolerance == exact.tolerance
+    and @entries.size == exact.entries.size
+    and every at in 1..@entries.size { @entries[at].is_rounding_of(exact.entries[at], decimals) }
+}
+
+pub spec fn Entry.is_rounding_of(self, exact: Entry, decimals: Decimals) -> Bool {
+  @target == round_radius(exact.target, decimals)
+    and @ray.panel == round_radius(exact.ray.panel, decimals)
 }
 
 // This goes through the text, so that the number that's checked is the one that's saved.

@@ -135,6 +135,16 @@ fn run(options: Options) {
     if options.mesh is not none { Mesh.build returned _ }
   }
 
+  // With --decimals, nothing is saved until this run's tables have been rounded without damage.
+  claim before RoundedTables.build(correction, decimals) {
+    options.decimals == decimals
+      and (last Correction.build returned tables and identical(tables, correction))
+  }
+
+  claim before io.save(_) {
+    if options.decimals is not none { RoundedTables.build returned _ }
+  }
+
   headset_file = options.headset.path()
   described = Headset.parse(io.read(headset_file))
   built = Correction.build(described, options.tolerance)

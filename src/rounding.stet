@@ -12,7 +12,26 @@ pub data TooFewDecimals { decimals: Decimals, color: Color, damage: Damage }
 // that meets the panel's edge exactly at the usable radius could be refused.
 const lookup_slack = 1.0 + 1e-15
 
+// The table covers the view radius `rim`, and lights it on the panel and not past a fold.
+pub spec fn lights_safely(channel: Channel, rounded: Table, rim: F64) -> Bool {
+  rounded.panel_radius(rim) is some(lit)
+    and not (lit > channel.edge.panel * (1.0 + 1e-15))
+    and (if channel.fold is some(fold) { lit <= fold.panel })
+}
+
 pub fn RoundedTables.build(correction: Correction, decimals: Decimals) -> RoundedTables {
+  claim if succeeds { result.decimals == decimals }
+  claim if succeeds {
+    every at, channel in correction.channels {
+      result.tables[at].is_rounding_of(channel.table, decimals)
+    }
+  }
+
+  claim if succeeds {
+    printed = report.printed_radius(correction.usable.view_radius)
+    every at, channel in correction.channels { lights_safely(channel, result.tables[at], printed) }
+  }
+
   // The exact usable radius won't do. It's often an entry's own, so even the ninth decimal of that
   // entry could put it off the panel.
   rim = report.printed_radius(correction.usable.view_radius)
