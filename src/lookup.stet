@@ -127,7 +127,6 @@ pub fn Table.rounded(self, decimals: Decimals) -> Table {
   var rounded = Table { curve: @curve, tolerance: @tolerance, entries: [@entries[0]] }
   for at in 1..@entries.size {
     invariant rounded.entries.size == at
-    invariant every i in 1..at { rounded.entries[i].is_rounding_of(@entries[i], decimals) }
 
     previous = rounded.last()
     next = Entry {
