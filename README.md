@@ -53,10 +53,33 @@ inverse. `--tolerance` is the largest error that the tables and the mesh may hav
 Each file is replaced whole, but one at a time. If a save is interrupted, as by a kill or a full
 disk, new files may be left beside old ones, so run the command again.
 
-It exits with 1 if 64-bit floats can't hold a curve or the mesh to the tolerance, or if the mesh
-needs too many vertices. It exits with 2 for a wrong option, a wrong headset file, a file that can't
-be read or saved, an `--out` or a `--mesh` that would replace the headset file, or a `--mesh` that
-would replace a file of `--out`.
+It exits with 1 if 64-bit floats can't hold a curve or the mesh to the tolerance, if the mesh needs
+too many vertices, or if the tables need more decimals. It exits with 2 for a wrong option, a wrong
+headset file, a file that can't be read or saved, an `--out` or a `--mesh` that would replace the
+headset file, or a `--mesh` that would replace a file of `--out`.
+
+## Fewer decimals
+With `--out`, `--decimals N` rounds each radius in tables.csv to the nearest number with N digits
+after the point, from 0 to 9. An exact half rounds up. Trailing zeros stay, there's no exponent, and
+with 0 there's no point. The summary, the other files and the mesh are the same as without it.
+
+    tmp/main headsets/wide.json --out tmp/wide --decimals 3
+
+That saves a tables.csv that begins:
+
+    color,view_radius,panel_radius
+    red,0.000,0.000
+    red,85.839,86.270
+
+Rounded tables must still be strictly increasing, and within tolerance at and between their entries.
+They must also cover the printed usable radius, and light it on the panel and not past a fold. If
+they wouldn't, the run exits with 1 and saves nothing:
+
+    lenswarp: --decimals 2 is too few: the blue table would be out of tolerance
+
+Then give more decimals or, for that message, a larger `--tolerance`. At the default tolerance,
+wide.json needs 3 decimals and folding.json 2. A table's last row may round up past its fold, by up
+to half of its last digit, so keep lookups inside the printed usable radius.
 
 ## The mesh
 `--mesh FILE` saves triangles that fill the usable circle, but for a sliver at its rim no wider than
@@ -92,7 +115,8 @@ Each color has a `scale` (1 by default) and `k1`, `k2` and `k3` (0 by default), 
     view radius = panel radius × scale × (1 + k1 r² + k2 r⁴ + k3 r⁶)
 
 ## What's proved, checked and tested
-**Proved,** for every run that builds its tables, whatever numbers the C code returns:
+**Proved,** for every run that builds its tables, whatever numbers the C code returns, and before any
+rounding by `--decimals`:
 - The center maps to the center.
 - Each table is solved on its own color's curve from the headset, to the tolerance that was asked
   for.
@@ -112,15 +136,23 @@ It's also proved that:
 - The edge is the nearest to the lens's center, and the corner the farthest, apart from rounding.
 - A mesh is built for the headset, tables and tolerance of its run, and has no more vertices than
   `--max-vertices`. Its vertex 0 is view (0, 0), lit at the lens's center in every color.
-- Nothing is saved until all three tables are built, and the mesh too if one was asked for.
+- Nothing is saved until all three tables are built, and the rounded tables and the mesh too if they
+  were asked for.
+- A rounded table maps the center to the center, and has one entry for each of its color's exact
+  ones, in the same order. The rounding of each number is only tested.
 - Each file is checked not to be the headset file before it's saved.
 
-**Checked on every run,** with a proof that no entry gets into a table without passing:
+**Checked on every run,** with a proof that no entry gets into a table, exact or rounded, without
+passing:
 - Both columns of a table are strictly increasing.
 - The C forward formula's answer for each entry, with that color's curve, is within tolerance of the
   entry's target.
 
 The C formula is also checked to see the center at the center, and the usable radius to be above 0.
+
+With a proof that no rounded tables are built without passing, each is checked to cover the printed
+usable radius, and to light it neither past its color's detected fold nor, by more than a part in
+10¹⁵, past the panel's nearest edge.
 
 With a proof that no mesh is built without passing, these are checked in each color:
 - Every vertex is on the panel, and not past that color's detected fold.
@@ -136,7 +168,10 @@ in memory.
 - That the headset file is read correctly, and that the tables and the mesh do get built.
 - That the search detects every fold, and in the right place, even where the slope only just reaches
   zero.
-- That the pixels between entries are within tolerance.
+- That the pixels between entries are within tolerance. A rounded table is checked where its error
+  peaks, and finding those peaks is only tested.
+- That `--decimals` is refused only if the rounded tables would break a rule, and that it changes
+  no file but tables.csv.
 - That the bound on a triangle's error is never under what the C formula shows.
 - That the mesh fills the usable circle and stays inside it, with no gaps or overlaps.
 - That `--mesh` never replaces a file of `--out`.
@@ -150,6 +185,7 @@ formula, and counts folds in exact fractions:
 | test/saved_tables.py | The sample headsets' tables |
 | test/random_headsets.py | The folds, tables and usable radius of 180 random headsets, wide and tall, a third of them off center |
 | test/grazing_folds.py | Where the tables end, for 180 random curves that only just fold, or nearly do |
+| test/rounded_tables.py | Every digit that `--decimals` saves, and each refusal, for the samples, some extreme headsets and 60 random ones |
 | test/saved_comparison.py | Each row of placements.csv, each printed error and fringe, and each disc of maps.svg |
 | test/saved_meshes.py | Each of the mesh's rules, for the samples and 80 random headsets. In a large mesh, errors are probed in a sample of the triangles |
 | test/largest_mesh.sh | The same, for a mesh of 970,000 vertices |
