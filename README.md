@@ -115,67 +115,63 @@ Each color has a `scale` (1 by default) and `k1`, `k2` and `k3` (0 by default), 
     view radius = panel radius × scale × (1 + k1 r² + k2 r⁴ + k3 r⁶)
 
 ## What's proved, checked and tested
-**Proved,** for every run that builds its tables, whatever numbers the C code returns, and before any
-rounding by `--decimals`:
-- The center maps to the center.
-- Each table is solved on its own color's curve from the headset, to the tolerance that was asked
-  for.
-- Each color's own curve is searched for folds, out to the panel's corner. Its table ends at the
-  fold that the search reports, or else at the corner. The search itself is only tested.
-- No entry, and no lookup, lights a pixel past its color's detected fold.
-- The usable radius never extends past a detected fold, and all three tables cover it.
-- The usable radius is at most 98% of each detected fold's view radius. Nor is it beyond where any
-  color sees the panel's nearest edge, unless that color folds first.
-- No larger radius keeps to those limits, and the color and obstacle that come with it are the ones
-  that stop it.
-- Inside the usable radius, no lookup lights a pixel past the panel's nearest edge. This leaves out
-  a curve that's level from the edge to its table's end, as when it folds a hair past the edge. Such
-  folds are only tested.
+The proofs start from the headset once it's parsed, and stop at the tables, the usable radius and
+the mesh in memory. They hold whatever numbers the C code returns. Here a *fold* is one that the
+search detected, and a *lookup* is the program's own interpolation in a table, not your shader's.
 
-It's also proved that:
+**Proved** of the tables, before any rounding by `--decimals`:
+- The center maps to the center.
+- Each table is built from its own color's curve, and the tolerance that was asked for. Whether it
+  meets that tolerance is checked at each entry, and only tested between them.
+- Each color's curve is searched for folds, out to the panel's corner. Its table ends at its fold,
+  or else at the corner.
+- No entry, and no lookup, lights a pixel past its color's fold.
+- The usable radius is the largest that keeps to three limits. Every table covers it, it's at most
+  98% of each fold's view radius, and it isn't beyond where any color sees the panel's nearest edge,
+  unless that color folds first. The color and the reason given for it are the ones that stop it.
+- Inside the usable radius, no lookup lights a pixel past the panel's nearest edge. For a curve
+  that's level from the edge on, as when it folds a hair past the edge, this is only tested.
+
+**Also proved:**
 - The edge is the nearest to the lens's center, and the corner the farthest, apart from rounding.
+- A rounded table maps the center to the center, and has one entry for each exact one, in the same
+  order.
 - A mesh is built for the headset, tables and tolerance of its run, and has no more vertices than
   `--max-vertices`. Its vertex 0 is view (0, 0), lit at the lens's center in every color.
 - Nothing is saved until all three tables are built, and the rounded tables and the mesh too if they
   were asked for.
-- A rounded table maps the center to the center, and has one entry for each of its color's exact
-  ones, in the same order. The rounding of each number is only tested.
 - Each file is checked not to be the headset file before it's saved.
 
-**Checked on every run,** with a proof that no entry gets into a table, exact or rounded, without
-passing:
-- Both columns of a table are strictly increasing.
-- The C forward formula's answer for each entry, with that color's curve, is within tolerance of the
-  entry's target.
-
-The C formula is also checked to see the center at the center, and the usable radius to be above 0.
-
-With a proof that no rounded tables are built without passing, each is checked to cover the printed
-usable radius, and to light it neither past its color's detected fold nor, by more than a part in
-10¹⁵, past the panel's nearest edge.
-
-With a proof that no mesh is built without passing, these are checked in each color:
-- Every vertex is on the panel, and not past that color's detected fold.
-- No triangle is flipped, on the panel or in the view.
-- A bound on the error over each whole triangle is within tolerance. The bound itself is only tested.
-  It expands its own copy of the formula, so a change to legacy/lens.c has to be made in
-  src/triangles.stet too.
-
-The proofs start from the headset once it's parsed, and stop at the tables, the radius and the mesh
-in memory.
+**Checked on every run,** with a proof that nothing is built without passing:
+- Both columns of a table, exact or rounded, are strictly increasing.
+- Each entry, exact or rounded, returns to its target within tolerance through the C formula.
+- The usable radius is above 0.
+- A rounded table covers the usable radius as it's printed. A lookup there isn't past the fold, or
+  past the panel's nearest edge by more than a part in 10¹⁵. The exact usable radius, up to 0.1 px
+  further out, may be lit off the panel.
+- In each color, every vertex of the mesh is on the panel, and not past the fold.
+- No triangle is flipped, in the view or in any color.
+- In each color, a bound on the error over each whole triangle is within tolerance.
 
 **Only tested:**
 - That the headset file is read correctly, and that the tables and the mesh do get built.
 - That the search detects every fold, and in the right place, even where the slope only just reaches
   zero.
-- That the pixels between entries are within tolerance. A rounded table is checked where its error
-  peaks, and finding those peaks is only tested.
+- That a lookup follows the straight line between two entries, and that those pixels are within
+  tolerance. A rounded table is checked where its error peaks, but finding the peaks is only tested.
+- That each radius is rounded correctly, including the printed usable radius at which rounded tables
+  are checked.
 - That `--decimals` is refused only if the rounded tables would break a rule, and that it changes
   no file but tables.csv.
-- That the bound on a triangle's error is never under what the C formula shows.
+- That the bound on a triangle's error is never under what the C formula shows. The mesh's accuracy
+  rests on that.
 - That the mesh fills the usable circle and stays inside it, with no gaps or overlaps.
 - That `--mesh` never replaces a file of `--out`.
 - The C code, the comparison, and all that's printed or saved.
+
+The searches for folds and peaks (src/folds.stet) and the bound on a triangle's error
+(src/triangles.stet) have their own copies of the formula. So a change to legacy/lens.c has to be
+made in both files too, and no proof would notice if it weren't.
 
 These scripts check the built program against test/model.py, which has a separate copy of the
 formula, and counts folds in exact fractions:
