@@ -45,3 +45,44 @@ Each of these fits the written rules, but could hurt a user.
    with just `"k1": 0.2` for each color, and `-t 1 --out o --decimals 1`. A `center_x` of 59.7 is
    saved, but 2100.3 is refused as "would light the usable radius off the panel". Both light radius
    59.7, just at the edge, but in floats 2160 − 2100.3 is 2e-13 less than that.
+
+## 2027-01-08, at eba7aba
+**No bug found.** The code is the same as in the review above, so this one looked elsewhere.
+
+### What was tried
+All of it was on the built program. The generated headsets had real panel sizes and short
+coefficients, including nearly straight lenses and ones that bend first one way and then the other.
+- The comparison, which the scripts check only for the two samples. For 500 headsets, the printed
+  rings, placements.csv and the discs of maps.svg agreed with the model in test/. The picture was
+  read as XML, and not looked at.
+- Refusals, for 5,300 meshes at tolerances from 0.05 to 50. None was refused for its floats, and six
+  strong lenses needed more than 65,536 vertices. About 300 meshes were checked by the model, and
+  none of their triangles flipped once the vertices were 32-bit floats.
+- 1,500 runs with 3 to 9 decimals. Sixteen were refused, all as out of tolerance with 3 or 4.
+- Swapping red with blue, swapping the axes, and doubling every length, for 150 headsets. The tables
+  changed exactly as they should.
+- The samples' tables as 32-bit floats, as a shader holds them. They keep to a tolerance of 0.001,
+  but not to 0.0001.
+- The largest tables (slow/finest_tolerance.sh passes), and 366,000 entries with `--decimals 9`.
+- About 120 command lines, with options in other orders and forms, paths with `..`, `/./` or bytes
+  that aren't UTF-8, pipes and devices, closed or full output, a save that fails partway, and
+  headset files with a BOM or CRLF.
+- One core, a busy machine, 16 runs at once, signals, a 70-second pause, and a headset file that was
+  replaced during the run.
+
+### For the owner to decide
+These are in addition to the six above, which are still open.
+
+7. **Should `--mesh` replace another headset's file?** In a folder with just the two samples,
+   `--mesh *.json` forgets the mesh's name, and means `--mesh folding.json wide.json`. It exits with
+   0, and folding.json's calibration is replaced by a mesh. Rule 7 guards only the file that's read.
+8. **Should rows outside the usable radius get `--decimals` refused?**
+   `headsets/wide.json --out o --decimals 2` is refused as out of tolerance. But inside the usable
+   radius, 1373.4 px, the rounded tables' worst error is 0.039 px. They first pass 0.05 px at about
+   2,550 px, far outside where README.md says to keep lookups.
+9. **Should the mesh be able to go down a pipe?** `--mesh /dev/stdout` exits with 0, but the summary
+   follows the mesh, so what comes out isn't JSON. A named pipe, or `--mesh >(gzip > m.gz)`, exits
+   with 2.
+
+One more is unlikely to meet a user. Under `ulimit -f 500`, even a run that saves nothing panics at
+its first call of the C code, and blames "too many open files". Under `ulimit -f 1000` it works.
