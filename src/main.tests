@@ -450,3 +450,13 @@ test "a run whose decimals are refused saves no file and prints no summary" with
     expect read_file("m") is none and out_names.all(name => read_file("results/{name}") == "old")
   })
 }
+
+test "a folder in place of maps.svg is refused before anything is saved" with scenarios {
+  with_tool(() => {
+    write_file("o/maps.svg/keep.txt", "keep\n")
+    expect run_command("wide --mesh mesh.json --out o")
+      == CommandResult { exit_code: 2, stderr: "lenswarp: \"o/maps.svg\": it's a folder\n" }
+    expect ["mesh.json", "o/tables.csv", "o/placements.csv"].all(path => read_file(path) is none)
+    expect read_file("o/maps.svg/keep.txt") == "keep\n"
+  })
+}
