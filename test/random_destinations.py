@@ -1,0 +1,89 @@
+#!/usr/bin/env python3
+"""Puts random things where the four files go. A run must save each of them, or change nothing."""
+import collections
+import os
+import pathlib
+import random
+import socket
+import subprocess
+import tempfile
+
+from model import HEADSETS
+
+MESH = "mesh.json"
+OUT_NAMES = ["tables.csv", "placements.csv", "maps.svg"]
+NOT_A_FILE = "it's a pipe, a socket or a device that can't be used here"
+UNSAVABLE = {"folder": "it's a folder", "pipe": NOT_A_FILE, "socket": NOT_A_FILE}
+
+
+def run(names):
+    mesh = ["--mesh", f"o/{MESH}"] if MESH in names else []
+    command = [os.environ["PROGRAM"], HEADSETS / "wide.json", "--tolerance", "50", "--out", "o", *mesh]
+    return subprocess.run(command, capture_output=True, encoding="utf-8", timeout=60)
+
+
+def make(kind, path):
+    if kind == "file":
+        path.write_text('{"vertices": []}')
+    elif kind == "folder":
+        path.mkdir()
+    elif kind == "pipe":
+        os.mkfifo(path)
+    elif kind == "socket":
+        with socket.socket(socket.AF_UNIX) as listener:
+            listener.bind(str(path))
+
+
+def fill(folder, names, rng):
+    """Returns the kind of thing that each name leads to."""
+    kinds = {}
+    for name in names:
+        kinds[name] = rng.choice(["missing", "file"] * 6 + list(UNSAVABLE))
+        path = folder / name
+        while rng.random() < 0.3:
+            path.symlink_to(path.name + "-target")
+            path = folder / (path.name + "-target")
+        make(kinds[name], path)
+    return kinds
+
+
+def refusal(kinds):
+    for name, kind in kinds.items():
+        if kind in UNSAVABLE:
+            return f'"o/{name}": {UNSAVABLE[kind]}'
+    return None
+
+
+def contents(folder):
+    """Returns the bytes of each ordinary file, and the mode of everything else."""
+    return {
+        path.name: path.read_bytes() if path.is_file() and not path.is_symlink() else path.lstat().st_mode
+        for path in folder.iterdir()
+    }
+
+
+out = pathlib.Path("o")
+summary = run([MESH] + OUT_NAMES).stdout
+outputs = contents(out)
+
+rng = random.Random(1)
+endings = collections.Counter()
+for names in [OUT_NAMES, [MESH] + OUT_NAMES] * 75:
+    with tempfile.TemporaryDirectory() as scratch:
+        os.chdir(scratch)
+        out.mkdir()
+        kinds = fill(out, names, rng)
+        before = contents(out)
+        message = refusal(kinds)
+
+        ran = run(names)
+        if message:
+            assert (ran.returncode, ran.stdout, ran.stderr) == (2, "", f"lenswarp: {message}\n"), (kinds, ran)
+            assert contents(out) == before, ("a refused run changed the folder", kinds)
+        else:
+            assert (ran.returncode, ran.stdout, ran.stderr) == (0, summary, ""), (kinds, ran)
+            assert contents(out) == before | {(out / name).resolve().name: outputs[name] for name in names}, kinds
+        endings[message] += 1
+
+# Files were saved, and each name was refused for each reason.
+assert len(endings) == 9 and endings[None] >= 30, endings
