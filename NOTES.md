@@ -45,6 +45,7 @@
 - "The mesh needs more than N vertices" is about this program's layout. Another might need fewer.
 - The `--out` folder is made before `--mesh`'s path is judged. So a run that's refused for that path
   may leave the folder empty, and FILE may be in a folder that was made on the way to it.
+- A file that the user may not replace is refused before any is saved, just as a folder is.
 - A symbolic link inside the `--out` folder can't lead out of it, even if `--mesh` names it. That
   exits with 2, as "access is denied".
 - `--decimals N`, from 0 to 9, needs `--out`, and changes the contents of no file but tables.csv.

@@ -50,6 +50,7 @@ inverse. `--tolerance` is the largest error that the tables and the mesh may hav
 | placements.csv | The panel radius that each version lights for each color, with the error and the fringe, at 2,001 view radii |
 | maps.svg | For each version, a map of the errors, a map of the fringes, and a test pattern as the eye sees it |
 
+If one of them or the mesh can't be saved to, as when it's a folder or a named pipe, none is saved.
 Each file is replaced whole, but one at a time. If a save is interrupted, as by a kill or a full
 disk, new files may be left beside old ones, so run the command again.
 
@@ -141,6 +142,7 @@ search detected, and a *lookup* is the program's own interpolation in a table, n
 - Nothing is saved until all three tables are built, and the rounded tables and the mesh too if they
   were asked for.
 - Each file is checked not to be the headset file before it's saved.
+- Before the first file is saved, every destination has passed a check that it can be saved to.
 
 **Checked on every run,** with a proof that nothing is built without passing:
 - Both columns of a table, exact or rounded, are strictly increasing.
@@ -167,6 +169,7 @@ search detected, and a *lookup* is the program's own interpolation in a table, n
   rests on that.
 - That the mesh fills the usable circle and stays inside it, with no gaps or overlaps.
 - That `--mesh` never replaces a file of `--out`.
+- That the checks of the destinations give the right answers, and change no file.
 - The C code, the comparison, and all that's printed or saved.
 
 The searches for folds and peaks (src/folds.stet) and the bound on a triangle's error
@@ -187,7 +190,8 @@ formula, and counts folds in exact fractions:
 | test/largest_mesh.sh | The same, for a mesh of 970,000 vertices |
 | slow/finest_tolerance.sh | The largest tables |
 
-test/mesh_paths.py tries links and other spellings of `--mesh` and `--out` on a real disk.
+test/mesh_paths.py tries links and other spellings of `--mesh` and `--out` on a real disk, and
+test/random_destinations.py puts files, folders, pipes, sockets and links where the four files go.
 
 The largest tables have two million entries and take about 80 seconds to build, where the default
 tolerance takes under a tenth of a second. A mesh takes about 0.2 seconds at the default tolerance.

@@ -6,6 +6,7 @@ import io
 import json
 import ./comparison { Comparison }
 import ./correction { Correction, Unsolvable }
+import ./destinations
 import ./exports
 import ./headset { Headset }
 import ./lookup { Decimals }
@@ -50,6 +51,7 @@ claim never uses files except [
   io.is_within,
   file_details.resolve_link,
   io.make_folders,
+  destinations.check_can_save,
   io.save,
 ]
 
@@ -57,6 +59,10 @@ claim never uses files except [
 claim before io.save(output) {
   every io.read(input) returned _ { io.is_same_file(output, input) returned false }
 }
+
+// Every destination is checked before any file is saved.
+claim before io.save(output) { destinations.check_can_save(output) returned _ }
+claim before destinations.check_can_save(_) { io.save never called }
 
 table Clash        | message: LogLine {
   out_and_headset  | "--out would replace the headset file"
@@ -66,10 +72,12 @@ table Clash        | message: LogLine {
 
 data MeshOutput { file: Path, mesh: Mesh }
 
-fn MeshOutput.save(self, headset_file: Path) {
+fn MeshOutput.check(self, headset_file: Path) {
   if io.is_same_file(@file, headset_file) { fail Clash.mesh_and_headset }
-  io.save(@file, exports.mesh(@mesh))
+  destinations.check_can_save(@file)
 }
+
+fn MeshOutput.save(self) { io.save(@file, exports.mesh(@mesh)) }
 
 // Unlike `io.is_same_file`, this also holds for a file that has yet to be saved, even through a
 // link.
@@ -93,6 +101,7 @@ fn save(
   tables_file: Path = "{folder}/tables.csv"
   placements_file: Path = "{folder}/placements.csv"
   maps_file: Path = "{folder}/maps.svg"
+  out_files = [tables_file, placements_file, maps_file]
 
   // The folder comes first, since where a path leads can depend on it.
   io.make_folders(folder)
@@ -101,15 +110,15 @@ fn save(
     or io.is_same_file(maps_file, headset_file)
   if replaces_headset { fail Clash.out_and_headset }
 
-  // The mesh is saved before the others, so that they're left alone if its path is refused.
   if mesh_output is some(output) {
-    if [tables_file, placements_file, maps_file].any(file => is_same_output(output.file, file)) {
-      fail Clash.mesh_and_out
-    }
-
-    output.save(headset_file)
+    if out_files.any(file => is_same_output(output.file, file)) { fail Clash.mesh_and_out }
+    output.check(headset_file)
   }
 
+  for file in out_files { destinations.check_can_save(file) }
+
+  // The mesh is saved before the others, since a device may only refuse it as it's written.
+  if mesh_output is some(output) { output.save() }
   io.save(tables_file, exports.tables(built, rounded))
   io.save(placements_file, exports.placements(compared))
   io.save(maps_file, maps.svg(built, compared))
@@ -145,6 +154,9 @@ fn run(options: Options) {
     if options.decimals is not none { RoundedTables.build returned _ }
   }
 
+  // A run that's refused for a clash has saved nothing.
+  claim if fails Clash(_) { io.save never called }
+
   headset_file = options.headset.path()
   described = Headset.parse(io.read(headset_file))
   built = Correction.build(described, options.tolerance)
@@ -160,7 +172,8 @@ fn run(options: Options) {
   if options.out is some(folder) {
     save(folder.path(), headset_file, built, rounded, compared, mesh_output)
   } else if mesh_output is some(output) {
-    output.save(headset_file)
+    output.check(headset_file)
+    output.save()
   }
 
   io.write_stdout(report.summary(built, compared, options.tolerance))

@@ -460,3 +460,20 @@ test "a folder in place of maps.svg is refused before anything is saved" with sc
     expect read_file("o/maps.svg/keep.txt") == "keep\n"
   })
 }
+
+test "a file that may not be written is refused before anything is saved" with scenarios {
+  names = ["mesh.json", "tables.csv", "placements.csv", "maps.svg"]
+  read_only = each(names)
+  with_tool(() => {
+    write_file("o/{read_only}", "old")
+    scenarios.main_host().run_function(() => {
+      file_details.chmod("o/{read_only}", 0o444) catch e { panic("{e}") }
+    })
+
+    expect run_command("wide -t 50 --out o --mesh o/mesh.json")
+      == CommandResult { exit_code: 2, stderr: "lenswarp: \"o/{read_only}\": access is denied\n" }
+    for name in names {
+      expect read_file("o/{name}") == if name == read_only { "old" } else { none }
+    }
+  })
+}

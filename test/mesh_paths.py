@@ -26,6 +26,9 @@ CASES = [
     ("mkdir r; echo old > m; ln m r/maps.svg", "--out r --mesh m", OUT),
     ("", "--out r --mesh r/deeper/m", 'lenswarp: "r/deeper/m": no such file or folder\n'),
     ("", "--out r --mesh r", 'lenswarp: "r": it\'s a folder\n'),
+    ("", "--out r --mesh r/", 'lenswarp: "r/": the path or the operation is invalid\n'),
+    ("mkdir r; ln -s new/ r/maps.svg", "--out r --mesh m", 'lenswarp: "r/maps.svg": the path or the operation is invalid\n'),
+    ("mkdir -p r/maps.svg", "--out r --mesh /dev/stdout", 'lenswarp: "r/maps.svg": it\'s a folder\n'),
     ("", "--out lens.json --mesh m", 'lenswarp: "lens.json": it isn\'t a folder\n'),
     ("", "--out r/. --mesh r/./m", ""),
     ("", "--out r --mesh tables.csv", ""),
