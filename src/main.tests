@@ -477,3 +477,20 @@ test "a file that may not be written is refused before anything is saved" with s
     }
   })
 }
+
+const not_a_mesh = CommandResult {
+  exit_code: 2,
+  stderr: "lenswarp: --mesh would replace a file that isn't a mesh\n",
+}
+
+test "--mesh never replaces another headset's file, even one with a mistake in it" with scenarios {
+  draft = folding.replace("k3", "k_3")
+  with_tool(() => {
+    expect run_command("--mesh folding wide") == not_a_mesh
+    expect run_command("folding") == CommandResult { stdout: fine_folding_summary }
+
+    write_file("draft", draft)
+    expect run_command("wide --out o --mesh draft") == not_a_mesh
+    expect read_file("draft") == draft and out_names.all(name => read_file("o/{name}") is none)
+  })
+}
