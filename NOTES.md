@@ -14,7 +14,8 @@
 4. The usable radius never extends past a detected fold, in any color.
 5. No fold on the panel is missed, even a narrow one.
 6. A pixel that falls between two entries is within tolerance too.
-7. The headset file is never replaced.
+7. The headset file is never replaced. `--mesh` never replaces any headset's calibration, whether or
+   not this run reads it.
 8. Inside the usable radius, the tables only light pixels that are on the panel.
 9. Every point of a saved mesh is seen within tolerance, in each color.
 10. The mesh never flips, leaves the panel or passes a fold.
@@ -46,6 +47,9 @@
 - The `--out` folder is made before `--mesh`'s path is judged. So a run that's refused for that path
   may leave the folder empty, and FILE may be in a folder that was made on the way to it.
 - A file that the user may not replace is refused before any is saved, just as a folder is.
+- `--mesh` refuses a file whose contents it may not read, as "access is denied".
+- `--mesh` only adds to /dev/stdout, /dev/stderr, /dev/fd/1 and /dev/fd/2, so under those names it
+  doesn't judge the file that they're redirected to.
 - A symbolic link inside the `--out` folder can't lead out of it, even if `--mesh` names it. That
   exits with 2, as "access is denied".
 - `--decimals N`, from 0 to 9, needs `--out`, and changes the contents of no file but tables.csv.

@@ -57,7 +57,7 @@ disk, new files may be left beside old ones, so run the command again.
 It exits with 1 if 64-bit floats can't hold a curve or the mesh to the tolerance, if the mesh needs
 too many vertices, or if the tables need more decimals. It exits with 2 for a wrong option, a wrong
 headset file, a file that can't be read or saved, an `--out` or a `--mesh` that would replace the
-headset file, or a `--mesh` that would replace a file of `--out`.
+headset file, or a `--mesh` that would replace a file of `--out` or a file that isn't a mesh.
 
 ## Fewer decimals
 With `--out`, `--decimals N` rounds each radius in tables.csv to the nearest number with N digits
@@ -103,6 +103,13 @@ never changes the mesh: one that doesn't fit is refused. The samples need this m
 | 0.5 | 2,251 | 1,387 |
 | 0.05 | 20,443 | 11,803 |
 
+`--mesh` replaces an existing ordinary file only if it's empty or begins like a mesh: `{` and then
+`"vertices"`, with any JSON white space before either. A link is judged by the file that it leads
+to. For any other file the run exits with 2 and saves nothing. Unless another refusal applies too,
+it says:
+
+    lenswarp: --mesh would replace a file that isn't a mesh
+
 ## The headset file
 See [headsets/wide.json](headsets/wide.json). `width` and `height` are one eye's panel, and
 `focal_length` is in the panel's pixels. `center_x` and `center_y` say where the lens sits, in pixels
@@ -142,7 +149,8 @@ search detected, and a *lookup* is the program's own interpolation in a table, n
 - Nothing is saved until all three tables are built, and the rounded tables and the mesh too if they
   were asked for.
 - Each file is checked not to be the headset file before it's saved.
-- Before the first file is saved, every destination has passed a check that it can be saved to.
+- Before the first file is saved, every destination has passed a check that it can be saved to,
+  and the mesh's has passed a check of what it holds.
 
 **Checked on every run,** with a proof that nothing is built without passing:
 - Both columns of a table, exact or rounded, are strictly increasing.
@@ -192,6 +200,7 @@ formula, and counts folds in exact fractions:
 
 test/mesh_paths.py tries links and other spellings of `--mesh` and `--out` on a real disk, and
 test/random_destinations.py puts files, folders, pipes, sockets and links where the four files go.
+test/replaced_files.py gives `--mesh` files that begin like a mesh, or nearly do.
 
 The largest tables have two million entries and take about 80 seconds to build, where the default
 tolerance takes under a tenth of a second. A mesh takes about 0.2 seconds at the default tolerance.

@@ -20,3 +20,28 @@ pub fn check_can_save(file: Path) {
 fn leads_to_non_folder(path: Path) -> Bool {
   io.stat(path) is some(found) and found.kind is not :folder
 }
+
+// A save adds to these, even if they've been redirected to an ordinary file.
+const output_streams: List<Text> = ["/dev/stdout", "/dev/stderr", "/dev/fd/1", "/dev/fd/2"]
+
+// Returns whether a save to `file` would lose anything but an earlier mesh.
+pub fn would_lose_non_mesh(file: Path) -> Bool {
+  if output_streams.has(file.display()) { return false }
+  found = io.stat(file) else return false
+  if found.kind is not :file or found.size == 0 { return false }
+
+  var reader = io.reader(file)
+  not (skip_token(edit reader, `{`) and skip_token(edit reader, `"vertices"`))
+}
+
+const json_space = ascii_set(" \t\r\n")
+
+// Reads past any white space and then `token`. Returns false if something else comes next.
+fn skip_token(edit reader: io.Reader, token: Str) -> Bool {
+  while reader.fill(1) > 0 and json_space.has(reader.buffered()[0]) { reader.skip(1) }
+
+  _ = reader.fill(token.size)
+  if not reader.buffered().starts_with(token) { return false }
+  reader.skip(token.size)
+  true
+}

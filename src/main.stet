@@ -52,6 +52,7 @@ claim never uses files except [
   file_details.resolve_link,
   io.make_folders,
   destinations.check_can_save,
+  destinations.would_lose_non_mesh,
   io.save,
 ]
 
@@ -68,6 +69,7 @@ table Clash        | message: LogLine {
   out_and_headset  | "--out would replace the headset file"
   mesh_and_headset | "--mesh would replace the headset file"
   mesh_and_out     | "--mesh would replace a file of --out"
+  mesh_and_other   | "--mesh would replace a file that isn't a mesh"
 }
 
 data MeshOutput { file: Path, mesh: Mesh }
@@ -77,7 +79,11 @@ fn MeshOutput.check(self, headset_file: Path) {
   destinations.check_can_save(@file)
 }
 
-fn MeshOutput.save(self) { io.save(@file, exports.mesh(@mesh)) }
+// The contents of the file are judged here, so that every other refusal comes first.
+fn MeshOutput.save(self) {
+  if destinations.would_lose_non_mesh(@file) { fail Clash.mesh_and_other }
+  io.save(@file, exports.mesh(@mesh))
+}
 
 // Unlike `io.is_same_file`, this also holds for a file that has yet to be saved, even through a
 // link.
@@ -152,6 +158,11 @@ fn run(options: Options) {
 
   claim before io.save(_) {
     if options.decimals is not none { RoundedTables.build returned _ }
+  }
+
+  // With --mesh, nothing is saved until its file is known to hold nothing but a mesh.
+  claim before io.save(_) {
+    if options.mesh is some(file) { destinations.would_lose_non_mesh(file.path()) returned false }
   }
 
   // A run that's refused for a clash has saved nothing.

@@ -221,14 +221,48 @@ const out_names = ["tables.csv", "placements.csv", "maps.svg"]
 
 fn has_mesh(path: Str) -> Bool { read_file(path)?.starts_with(`{"vertices":[[0,0,`) == true }
 
-test "--mesh replaces its file, and prints the same summary" with scenarios {
+const earlier_mesh = """
+
+  \{
+    "vertices": [[0, 0, 1080, 1080, 1080, 1080, 1080, 1080]],
+    "triangles": []
+  }
+
+  """
+
+const coarse_wide_summary = """
+  Usable viewing radius: 1373.4 px (95.4° across), where red meets the panel's edge.
+  The old inverse is within 0.5 px up to 690.1 px.
+
+  Color  Entries  Table covers  Fold
+  red         58     2738.6 px  none
+  green       59     2846.1 px  none
+  blue        60     3104.8 px  none
+
+  The worst in each ring, in pixels:
+  Out to  old error  new error  old fringe  new fringe
+   137.3      0.000      0.362       0.000       0.109
+   274.6      0.000      0.309       0.000       0.149
+   412.0      0.004      0.365       0.002       0.300
+   549.3      0.054      0.307       0.031       0.302
+   686.7      0.473      0.182       0.242       0.160
+   824.0      2.756      0.205       1.287       0.166
+   961.3     11.665      0.215       5.013       0.209
+  1098.7     38.021      0.216      14.983       0.213
+  1236.0     99.349      0.213      35.370       0.188
+  1373.4    214.107      0.205      66.987       0.186
+
+  """
+
+test "--mesh replaces an earlier mesh, and prints the same summary" with scenarios {
   (command, summary) = each(
     ("wide --mesh mesh.json", wide_summary),
+    ("wide --tolerance 0.5 --mesh mesh.json", coarse_wide_summary),
     ("folding --mesh mesh.json --tolerance 0.5 --max-vertices 8192", folding_summary),
   )
 
   with_tool(() => {
-    write_file("mesh.json", "old")
+    write_file("mesh.json", earlier_mesh)
     expect run_command(command) == CommandResult { stdout: summary }
     expect has_mesh("mesh.json")
   })

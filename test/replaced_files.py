@@ -45,7 +45,7 @@ for contents in [b"", b"\n", CALIBRATION, mesh] + [random_contents(rng) for _ in
         shutil.rmtree("o", ignore_errors=True)
     else:
         assert (ran.returncode, ran.stdout, ran.stderr) == (2, b"", REFUSAL), context
-        assert file.read_bytes() == contents and not os.path.exists("o"), context
+        assert file.read_bytes() == contents and not any(pathlib.Path("o").glob("*")), context
 
 # A descriptor is judged by its file too.
 file.write_bytes(CALIBRATION)
