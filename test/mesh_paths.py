@@ -9,6 +9,7 @@ from model import HEADSETS
 
 HEADSET = "lenswarp: --mesh would replace the headset file\n"
 OUT = "lenswarp: --mesh would replace a file of --out\n"
+SAME = "lenswarp: two files of --out are the same file\n"
 
 # Each case has a shell command that sets it up, the options, and the refusal if there is one.
 CASES = [
@@ -24,6 +25,7 @@ CASES = [
     ("ln -s r/tables.csv n; ln -s n m", "--out r --mesh m", OUT),
     ("mkdir r; ln -s m r/maps.svg", "--out r/. --mesh r/m", OUT),
     ("mkdir r; echo old > m; ln m r/maps.svg", "--out r --mesh m", OUT),
+    ("mkdir r; ln -s tables.csv r/placements.csv", "--out r", SAME),
     ("", "--out r --mesh r/deeper/m", 'lenswarp: "r/deeper/m": no such file or folder\n'),
     ("", "--out r --mesh r", 'lenswarp: "r": it\'s a folder\n'),
     ("", "--out r --mesh r/", 'lenswarp: "r/": the path or the operation is invalid\n'),
