@@ -61,6 +61,11 @@ claim before io.save(output) {
   every io.read(input) returned _ { io.is_same_file(output, input) returned false }
 }
 
+// Nor is anything saved over another output of the same run.
+claim before io.save(output) {
+  every io.save(earlier) returned _ { is_same_output(earlier, output) returned false }
+}
+
 // Every destination is checked before any file is saved.
 claim before io.save(output) { destinations.check_can_save(output) returned _ }
 claim before destinations.check_can_save(_) { io.save never called }

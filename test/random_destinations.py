@@ -34,6 +34,13 @@ def make(kind, path):
             listener.bind(str(path))
 
 
+def make_alias(original, path, rng):
+    if original.exists() and rng.random() < 0.5:
+        os.link(original.resolve(), path)
+    else:
+        path.symlink_to(rng.choice([original.name, f"../o/{original.name}", original.resolve()]))
+
+
 def fill(folder, names, rng):
     """Returns the kind of thing that each name leads to."""
     kinds = {}
@@ -43,15 +50,28 @@ def fill(folder, names, rng):
         while rng.random() < 0.3:
             path.symlink_to(path.name + "-target")
             path = folder / (path.name + "-target")
-        make(kinds[name], path)
+        others = [other for other in kinds if other != name and kinds[other] not in UNSAVABLE]
+        if others and rng.random() < 0.15:
+            other = rng.choice(others)
+            kinds[name] = kinds[other]
+            make_alias(folder / other, path, rng)
+        else:
+            make(kinds[name], path)
     return kinds
 
 
-def refusal(kinds):
+def identity(path):
+    return path.stat().st_ino if path.exists() else path.resolve()
+
+
+def refusal(folder, kinds):
+    out_files = {identity(folder / name) for name in OUT_NAMES}
+    if MESH in kinds and identity(folder / MESH) in out_files:
+        return "--mesh would replace a file of --out"
     for name, kind in kinds.items():
         if kind in UNSAVABLE:
             return f'"o/{name}": {UNSAVABLE[kind]}'
-    return None
+    return "two files of --out are the same file" if len(out_files) < 3 else None
 
 
 def contents(folder):
@@ -74,7 +94,7 @@ for names in [OUT_NAMES, [MESH] + OUT_NAMES] * 75:
         out.mkdir()
         kinds = fill(out, names, rng)
         before = contents(out)
-        message = refusal(kinds)
+        message = refusal(out, kinds)
 
         ran = run(names)
         if message:
@@ -85,5 +105,5 @@ for names in [OUT_NAMES, [MESH] + OUT_NAMES] * 75:
             assert contents(out) == before | {(out / name).resolve().name: outputs[name] for name in names}, kinds
         endings[message] += 1
 
-# Files were saved, and each name was refused for each reason.
-assert len(endings) == 9 and endings[None] >= 30, endings
+# Files were saved, both clashes were met, and each name was refused for each reason.
+assert len(endings) == 11 and endings[None] >= 30, endings
