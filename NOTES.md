@@ -22,7 +22,8 @@
 11. The mesh fills the usable circle with no gaps or overlaps, but for a sliver at its rim no wider
     than the tolerance. Neither the tolerance nor the circle gives way to `--max-vertices`.
 12. A headset file that gives no center gets the summary and files of a lens in the panel's middle.
-13. A refused run saves no file and prints no summary, and the mesh never replaces a file of `--out`.
+13. A refused run saves no file and prints no summary.
+14. A run that succeeds never loses one of its saved files to another.
 
 ## Other rules
 - Every radius is measured from the lens's center. "The panel's edge" is the edge nearest that
@@ -47,6 +48,8 @@
 - The `--out` folder is made before `--mesh`'s path is judged. So a run that's refused for that path
   may leave the folder empty, and FILE may be in a folder that was made on the way to it.
 - A file that the user may not replace is refused before any is saved, just as a folder is.
+- A destination that can't be saved to is reported ahead of "two files of --out are the same file",
+  and that ahead of "--mesh would replace a file that isn't a mesh".
 - `--mesh` refuses a file whose contents it may not read, as "access is denied".
 - `--mesh` only adds to /dev/stdout, /dev/stderr, /dev/fd/1 and /dev/fd/2, so under those names it
   doesn't judge the file that they're redirected to.

@@ -51,13 +51,17 @@ inverse. `--tolerance` is the largest error that the tables and the mesh may hav
 | maps.svg | For each version, a map of the errors, a map of the fringes, and a test pattern as the eye sees it |
 
 If one of them or the mesh can't be saved to, as when it's a folder or a named pipe, none is saved.
+Nor is any if two of them are the same file, by a hard link or a symbolic one, even to a file that
+doesn't exist yet.
+
 Each file is replaced whole, but one at a time. If a save is interrupted, as by a kill or a full
 disk, new files may be left beside old ones, so run the command again.
 
 It exits with 1 if 64-bit floats can't hold a curve or the mesh to the tolerance, if the mesh needs
 too many vertices, or if the tables need more decimals. It exits with 2 for a wrong option, a wrong
 headset file, a file that can't be read or saved, an `--out` or a `--mesh` that would replace the
-headset file, or a `--mesh` that would replace a file of `--out` or a file that isn't a mesh.
+headset file, two files of `--out` that are the same file, or a `--mesh` that would replace a file of
+`--out` or a file that isn't a mesh.
 
 ## Fewer decimals
 With `--out`, `--decimals N` rounds each radius in tables.csv to the nearest number with N digits
@@ -148,7 +152,7 @@ search detected, and a *lookup* is the program's own interpolation in a table, n
   `--max-vertices`. Its vertex 0 is view (0, 0), lit at the lens's center in every color.
 - Nothing is saved until all three tables are built, and the rounded tables and the mesh too if they
   were asked for.
-- Each file is checked not to be the headset file before it's saved.
+- Before a file is saved, it's checked not to be the headset file, or one that this run has saved.
 - Before the first file is saved, every destination has passed a check that it can be saved to,
   and the mesh's has passed a check of what it holds.
 
@@ -176,8 +180,8 @@ search detected, and a *lookup* is the program's own interpolation in a table, n
 - That the bound on a triangle's error is never under what the C formula shows. The mesh's accuracy
   rests on that.
 - That the mesh fills the usable circle and stays inside it, with no gaps or overlaps.
-- That `--mesh` never replaces a file of `--out`.
-- That the checks of the destinations give the right answers, and change no file.
+- That the checks of the destinations change no file, and give the right answers, such as whether
+  two paths lead to the same file.
 - The C code, the comparison, and all that's printed or saved.
 
 The searches for folds and peaks (src/folds.stet) and the bound on a triangle's error

@@ -1,11 +1,12 @@
 // Judges a place where a file is to be saved, and leaves what's there as it is.
+import file_details
 import io
 
 data Abandoned {}
 
 // Fails as `io.save` would, if `file` can't be saved to. To go by the very same rules, it begins a
 // save and then abandons it.
-pub fn check_can_save(file: Path) {
+pub fn rehearse_save(file: Path) {
   io.save_with(file, durable: false, _ => { fail Abandoned {} }) catch failure {
     match failure {
       Abandoned(_) => {}
@@ -19,6 +20,17 @@ pub fn check_can_save(file: Path) {
 
 fn leads_to_non_folder(path: Path) -> Bool {
   io.stat(path) is some(found) and found.kind is not :folder
+}
+
+// Like `rehearse_save`, for a run that may yet be refused. A file with hard links is only opened,
+// since a rehearsal would make the runtime tell the user that it had been saved.
+pub fn check_can_save(file: Path) {
+  metadata = file_details.metadata(file, follow: true)
+  if metadata is some(found) and found.kind is :file and found.links > 1 {
+    _ = io.open_to_write(file, create: false, durable: false)
+  } else {
+    rehearse_save(file)
+  }
 }
 
 // A save adds to these, even if they've been redirected to an ordinary file.

@@ -52,6 +52,7 @@ claim never uses files except [
   file_details.resolve_link,
   io.make_folders,
   destinations.check_can_save,
+  destinations.rehearse_save,
   destinations.would_lose_non_mesh,
   io.save,
 ]
@@ -69,9 +70,11 @@ claim before io.save(output) {
 // Every destination is checked before any file is saved.
 claim before io.save(output) { destinations.check_can_save(output) returned _ }
 claim before destinations.check_can_save(_) { io.save never called }
+claim before destinations.rehearse_save(_) { io.save never called }
 
 table Clash        | message: LogLine {
   out_and_headset  | "--out would replace the headset file"
+  out_and_out      | "two files of --out are the same file"
   mesh_and_headset | "--mesh would replace the headset file"
   mesh_and_out     | "--mesh would replace a file of --out"
   mesh_and_other   | "--mesh would replace a file that isn't a mesh"
@@ -79,16 +82,17 @@ table Clash        | message: LogLine {
 
 data MeshOutput { file: Path, mesh: Mesh }
 
-fn MeshOutput.check(self, headset_file: Path) {
+fn MeshOutput.check_path(self, headset_file: Path) {
   if io.is_same_file(@file, headset_file) { fail Clash.mesh_and_headset }
   destinations.check_can_save(@file)
 }
 
-// The contents of the file are judged here, so that every other refusal comes first.
-fn MeshOutput.save(self) {
+// This is apart from `check_path` because every other refusal has to come first.
+fn MeshOutput.check_contents(self) {
   if destinations.would_lose_non_mesh(@file) { fail Clash.mesh_and_other }
-  io.save(@file, exports.mesh(@mesh))
 }
+
+fn MeshOutput.save(self) { io.save(@file, exports.mesh(@mesh)) }
 
 // Unlike `io.is_same_file`, this also holds for a file that has yet to be saved, even through a
 // link.
@@ -123,10 +127,16 @@ fn save(
 
   if mesh_output is some(output) {
     if out_files.any(file => is_same_output(output.file, file)) { fail Clash.mesh_and_out }
-    output.check(headset_file)
+    output.check_path(headset_file)
   }
 
   for file in out_files { destinations.check_can_save(file) }
+  shares_file = is_same_output(tables_file, placements_file)
+    or is_same_output(tables_file, maps_file)
+    or is_same_output(placements_file, maps_file)
+  if shares_file { fail Clash.out_and_out }
+  if mesh_output is some(output) { output.check_contents() }
+  for file in out_files { destinations.rehearse_save(file) }
 
   // The mesh is saved before the others, since a device may only refuse it as it's written.
   if mesh_output is some(output) { output.save() }
@@ -188,7 +198,8 @@ fn run(options: Options) {
   if options.out is some(folder) {
     save(folder.path(), headset_file, built, rounded, compared, mesh_output)
   } else if mesh_output is some(output) {
-    output.check(headset_file)
+    output.check_path(headset_file)
+    output.check_contents()
     output.save()
   }
 

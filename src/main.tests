@@ -512,6 +512,25 @@ test "a file that may not be written is refused before anything is saved" with s
   })
 }
 
+test "a folder that may not be written is refused, even if its files have hard links"
+    with scenarios {
+  with_tool(() => {
+    for name in out_names { write_file("o/{name}", "old") }
+    scenarios.main_host().run_function(() => {
+      {
+        for name in out_names { file_details.make_hard_link("o/{name}", "o/{name}.bak") }
+        file_details.chmod("o", 0o555)
+      } catch e {
+        panic("{e}")
+      }
+    })
+
+    expect run_command("wide -t 50 --out o --mesh m")
+      == CommandResult { exit_code: 2, stderr: "lenswarp: \"o/tables.csv\": access is denied\n" }
+    expect read_file("m") is none
+  })
+}
+
 const not_a_mesh = CommandResult {
   exit_code: 2,
   stderr: "lenswarp: --mesh would replace a file that isn't a mesh\n",

@@ -26,6 +26,7 @@ CASES = [
     ("mkdir r; ln -s m r/maps.svg", "--out r/. --mesh r/m", OUT),
     ("mkdir r; echo old > m; ln m r/maps.svg", "--out r --mesh m", OUT),
     ("mkdir r; ln -s tables.csv r/placements.csv", "--out r", SAME),
+    ("cp lens.json other; ln other m", "--mesh m", "lenswarp: --mesh would replace a file that isn't a mesh\n"),
     ("", "--out r --mesh r/deeper/m", 'lenswarp: "r/deeper/m": no such file or folder\n'),
     ("", "--out r --mesh r", 'lenswarp: "r": it\'s a folder\n'),
     ("", "--out r --mesh r/", 'lenswarp: "r/": the path or the operation is invalid\n'),
