@@ -145,6 +145,10 @@ fn save(
   io.save(maps_file, maps.svg(built, compared))
 }
 
+spec fn has_locked(out: cli.File?) -> Bool {
+  if out is some(folder) { io.lock(folder.path()) returned _ }
+}
+
 fn run(options: Options) {
   // The tables are for the headset that was read, and the tolerance that was asked for.
   claim before Correction.build(given, tolerance) {
@@ -179,6 +183,10 @@ fn run(options: Options) {
   claim before io.save(_) {
     if options.mesh is some(file) { destinations.would_lose_non_mesh(file.path()) returned false }
   }
+
+  // With --out, no destination is checked or saved to until this run has locked the folder.
+  claim before destinations.check_can_save(_) { has_locked(options.out) }
+  claim before io.save(_) { has_locked(options.out) }
 
   // A run that's refused for a clash has saved nothing.
   claim if fails Clash(_) { io.save never called }

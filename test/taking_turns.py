@@ -3,6 +3,7 @@
 import json
 import os
 import pathlib
+import signal
 import subprocess
 import time
 
@@ -44,3 +45,18 @@ for folder, spelling, is_killed in (("a", "./a/.", False), ("b", "link", False),
 
     assert contents(folder) == contents("alone"), ("the folder isn't just the second run's", spelling)
     assert not saved_out_of_turn, spelling
+
+# The turn lasts until the last file is saved, so the first run may be paused after any of them.
+for name in contents("alone"):
+    folder = f"after-{name}"
+    with start("left", folder, f"{folder}/mesh.json") as first:
+        while not os.path.exists(f"{folder}/{name}") and first.poll() is None:
+            time.sleep(0.0001)
+        first.send_signal(signal.SIGSTOP)
+        with start("right", folder, f"{folder}/mesh.json") as second:
+            time.sleep(1)
+            first.send_signal(signal.SIGCONT)
+            finish(first)
+            finish(second)
+
+    assert contents(folder) == contents("alone"), folder
