@@ -23,7 +23,8 @@
     than the tolerance. Neither the tolerance nor the circle gives way to `--max-vertices`.
 12. A headset file that gives no center gets the summary and files of a lens in the panel's middle.
 13. A refused run saves no file and prints no summary.
-14. A run that succeeds never loses one of its saved files to another.
+14. A run that succeeds never loses one of its saved files to another, and runs that share an `--out`
+    folder never interleave their files.
 
 ## Other rules
 - Every radius is measured from the lens's center. "The panel's edge" is the edge nearest that
@@ -53,6 +54,8 @@
 - `--mesh` refuses a file whose contents it may not read, as "access is denied".
 - `--mesh` only adds to /dev/stdout, /dev/stderr, /dev/fd/1 and /dev/fd/2, so under those names it
   doesn't judge the file that they're redirected to.
+- A run waits for its turn for as long as it takes, and says so on standard error after 10 seconds.
+  It needs permission to read the `--out` folder. A run with no `--out` takes no turn.
 - A symbolic link inside the `--out` folder can't lead out of it, even if `--mesh` names it. That
   exits with 2, as "access is denied".
 - `--decimals N`, from 0 to 9, needs `--out`, and changes the contents of no file but tables.csv.

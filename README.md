@@ -57,6 +57,10 @@ doesn't exist yet.
 Each file is replaced whole, but one at a time. If a save is interrupted, as by a kill or a full
 disk, new files may be left beside old ones, so run the command again.
 
+Runs that save into the same `--out` folder take turns, however it's spelled. One waits until the
+other has saved all its files, its mesh included. A killed run holds up no later one. On NFS or SMB,
+only runs on the same machine are sure to take turns.
+
 It exits with 1 if 64-bit floats can't hold a curve or the mesh to the tolerance, if the mesh needs
 too many vertices, or if the tables need more decimals. It exits with 2 for a wrong option, a wrong
 headset file, a file that can't be read or saved, an `--out` or a `--mesh` that would replace the
@@ -155,6 +159,7 @@ search detected, and a *lookup* is the program's own interpolation in a table, n
 - Before a file is saved, it's checked not to be the headset file, or one that this run has saved.
 - Before the first file is saved, every destination has passed a check that it can be saved to,
   and the mesh's has passed a check of what it holds.
+- The `--out` folder is locked before any file is saved, the mesh included.
 
 **Checked on every run,** with a proof that nothing is built without passing:
 - Both columns of a table, exact or rounded, are strictly increasing.
@@ -182,6 +187,7 @@ search detected, and a *lookup* is the program's own interpolation in a table, n
 - That the mesh fills the usable circle and stays inside it, with no gaps or overlaps.
 - That the checks of the destinations change no file, and give the right answers, such as whether
   two paths lead to the same file.
+- That the folder's lock keeps other runs out until the last file is saved.
 - The C code, the comparison, and all that's printed or saved.
 
 The searches for folds and peaks (src/folds.stet) and the bound on a triangle's error
@@ -205,6 +211,7 @@ formula, and counts folds in exact fractions:
 test/mesh_paths.py tries links and other spellings of `--mesh` and `--out` on a real disk, and
 test/random_destinations.py puts files, folders, pipes, sockets and links where the four files go.
 test/replaced_files.py gives `--mesh` files that begin like a mesh, or nearly do.
+test/taking_turns.py pauses or kills one run while another saves into the same folder.
 
 The largest tables have two million entries and take about 80 seconds to build, where the default
 tolerance takes under a tenth of a second. A mesh takes about 0.2 seconds at the default tolerance.

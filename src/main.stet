@@ -51,6 +51,7 @@ claim never uses files except [
   io.is_within,
   file_details.resolve_link,
   io.make_folders,
+  io.lock,
   destinations.check_can_save,
   destinations.rehearse_save,
   destinations.would_lose_non_mesh,
@@ -120,6 +121,11 @@ fn save(
 
   // The folder comes first, since where a path leads can depend on it.
   io.make_folders(folder)
+
+  // Runs take turns from here to the last save. Locking the folder itself needs no extra file, and
+  // a run that's killed loses its lock.
+  _turn = io.lock(folder)
+
   replaces_headset = io.is_same_file(tables_file, headset_file)
     or io.is_same_file(placements_file, headset_file)
     or io.is_same_file(maps_file, headset_file)
