@@ -547,3 +547,51 @@ test "--mesh never replaces another headset's file, even one with a mistake in i
     expect read_file("draft") == draft and out_names.all(name => read_file("o/{name}") is none)
   })
 }
+
+const near_edge_summary = """
+  Usable viewing radius: 59.7 px (5.5° across), where red meets the panel's edge.
+  The old inverse is within 1 px up to 59.7 px.
+
+  Color  Entries  Table covers  Fold
+  red         39     4047.8 px  none
+  green       39     4047.8 px  none
+  blue        39     4047.8 px  none
+
+  The worst in each ring, in pixels:
+  Out to  old error  new error  old fringe  new fringe
+     5.9      0.000      0.003       0.000       0.000
+    11.9      0.000      0.005       0.000       0.000
+    17.9      0.000      0.007       0.000       0.000
+    23.8      0.000      0.009       0.000       0.000
+    29.8      0.000      0.010       0.000       0.000
+    35.8      0.000      0.010       0.000       0.000
+    41.8      0.000      0.010       0.000       0.000
+    47.7      0.000      0.010       0.000       0.000
+    53.7      0.000      0.008       0.000       0.000
+    59.7      0.000      0.005       0.000       0.000
+
+  """
+
+fn round_lens_at(field: Str, position: Str) -> CommandResult {
+  lens = `{"width": 2160, "height": 2160, "focal_length": 1250, `
+    + "\"{field}\": {position}, "
+    + `"red": {"k1": 0.2}, "green": {"k1": 0.2}, "blue": {"k1": 0.2}}`
+  write_file("lens", lens)
+  run_command("lens -t 1 --out o --decimals 1")
+}
+
+test "rounded tables that just meet an edge are saved for either eye" with scenarios {
+  with_tool(() => {
+    expect round_lens_at(each("center_x", "center_y"), each("59.7", "2100.3"))
+      == CommandResult { stdout: near_edge_summary }
+    expect read_file("o/tables.csv")?.contains("\nred,59.7,59.7\n") == true
+  })
+}
+
+test "rounded tables that pass an edge by a millionth of a pixel are refused" with scenarios {
+  message = "--decimals 1 is too few: the red table would light the usable radius off the panel"
+  with_tool(() => {
+    expect round_lens_at("center_y", "2100.300001")
+      == CommandResult { exit_code: 1, stderr: "lenswarp: {message}\n" }
+  })
+}
