@@ -1,4 +1,5 @@
 import ./headset { Distortion, Headset }
+import ./old_lens { Curve }
 import ./samples { flat, headset_of }
 
 fn round_to_pixels(headset: Headset) -> RoundedTables {
@@ -33,4 +34,42 @@ test "rounding can't move a fold's entry so far that the usable radius passes th
     color: :blue,
     damage,
   } and damage == expected
+}
+
+type Edge = left | right | top | bottom
+type Tenths = Int where 1 <= it <= 20_000
+type SparePixels = Int where 1 <= it <= 100_000
+
+// A lens that's some tenths of a pixel from its nearest edge. Each side of the panel has some
+// pixels to spare beyond twice that gap.
+data Layout { edge: Edge, gap: Tenths, spare_width: SparePixels, spare_height: SparePixels }
+
+// The lens is moved toward its edge by this share of the panel's width or height.
+fn Layout.headset(self, moved: F64) -> Headset {
+  (width, height) = (@gap / 5 + @spare_width, @gap / 5 + @spare_height)
+  side = if @edge is :left | :right { width } else { height }
+  position = match @edge {
+    :left | :top => F64(@gap) / 10.0 - F64(side) * moved
+    :right | :bottom => F64(side * 10 - @gap) / 10.0 + F64(side) * moved
+  }
+
+  // The edge is seen 0.02 px beyond the gap, so its entry rounds to the printed usable radius.
+  centered = Headset { ..headset_of(Curve { ..flat, scale: 1.0 + 0.2 / F64(@gap) }), width, height }
+  match @edge {
+    :left | :right => Headset { ..centered, center_x: position }
+    :top | :bottom => Headset { ..centered, center_y: position }
+  }
+}
+
+fn round_to_tenths(headset: Headset) -> RoundedTables {
+  RoundedTables.build(Correction.build(headset, 50.0), 1)
+}
+
+test "a table may meet any edge, but not pass it by a part in 10¹⁵ of the panel" (layout: Layout) {
+  kept = round_to_tenths(layout.headset(moved: 0.0))
+  expect kept.tables[0].entries[1].ray.panel == F64(layout.gap) / 10.0
+
+  // That's still over 1e-15 once the position has been rounded.
+  past = layout.headset(moved: 1.25e-15)
+  expect round_to_tenths(past) fails TooFewDecimals { damage: :past_edge, .. }
 }

@@ -20,13 +20,14 @@ def round_text(text, decimals):
     return format(decimal.Decimal(float(text)).quantize(decimal.Decimal(10) ** -decimals), "f")
 
 
-def read_back(text):
-    return Fraction(float(text))
+def read_back(number):
+    """Returns the shortest decimal that's the same float, so 2100.3 is exactly 59.7 from 2160."""
+    return Fraction(repr(float(number)))
 
 
 def broken_rules(headset, color, entries, tolerance, rim, fold):
     """Yields the words for each rule that a color's entries break. They're exact fractions."""
-    x, y = center(headset)
+    x, y = map(read_back, center(headset))
     edge = min(x, y, headset["width"] - x, headset["height"] - y)
     if entries[-1][0] < rim:
         yield "would end inside the usable radius"
@@ -97,6 +98,12 @@ for scale in (1e-10, 1e25, 1e300):
 for fold in (9.6, 10.6):
     near_fold = wide | {"blue": {"scale": 1, "k1": -((wide["focal_length"] / fold) ** 2) / 3}}
     endings.update(check_runs(near_fold, 5, (0, 1)))
+
+# These tables just meet an edge: at an entry with one decimal, and between two with none.
+for field in ("center_x", "center_y"):
+    for position in (59.7, 2100.3):
+        near_edge = wide | {field: position} | {color: {"scale": 1, "k1": 0.2} for color in COLORS}
+        endings.update(check_runs(near_edge, 50, (0, 1)))
 
 rng = random.Random(1)
 for is_centered in [True, False] * 30:
