@@ -25,6 +25,7 @@
 13. A refused run saves no file and prints no summary.
 14. A run that succeeds never loses one of its saved files to another, and runs that share an `--out`
     folder never interleave their files.
+15. Rounded tables aren't refused for just meeting the panel's edge, whichever edge it is.
 
 ## Other rules
 - Every radius is measured from the lens's center. "The panel's edge" is the edge nearest that
@@ -65,4 +66,8 @@
 - Rounded tables are judged as they read back into 64-bit floats. The run is refused, with exit code
   1, if a column stops increasing, if an entry or a pixel between two is out of tolerance, or if the
   printed usable radius is past a table's end, or is lit past the panel's edge or a fold.
+- A rounded table that passes an edge by up to about 7e-16 of the panel's width (or height) counts as
+  meeting it.
+- The gap to the right or bottom edge is worked out in floats for the summary and the rows. So
+  a lens and its mirror image may differ in a last digit, as 59.7 and 59.6 do.
 - Outside the usable radius, a table's last row may round up past its fold or the panel's corner.

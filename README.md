@@ -90,6 +90,8 @@ Then give more decimals or, for that message, a larger `--tolerance`. At the def
 wide.json needs 3 decimals and folding.json 2. A table's last row may round up past its fold, by up
 to half of its last digit, so keep lookups inside the printed usable radius.
 
+A rounded table that just meets an edge, as the headset file's digits give it, is on the panel.
+
 ## The mesh
 `--mesh FILE` saves triangles that fill the usable circle, but for a sliver at its rim no wider than
 the tolerance. FILE's folder must exist or be the `--out` folder.
@@ -166,8 +168,8 @@ search detected, and a *lookup* is the program's own interpolation in a table, n
 - Each entry, exact or rounded, returns to its target within tolerance through the C formula.
 - The usable radius is above 0.
 - A rounded table covers the usable radius as it's printed. A lookup there isn't past the fold, or
-  past the panel's nearest edge by more than a part in 10¹⁵. The exact usable radius, up to 0.1 px
-  further out, may be lit off the panel.
+  past an edge by more than a part in 10¹⁵ of the panel's width (or height, at the top and bottom),
+  as measured in floats. The exact usable radius, up to 0.1 px further out, may be lit off the panel.
 - In each color, every vertex of the mesh is on the panel, and not past the fold.
 - No triangle is flipped, in the view or in any color.
 - In each color, a bound on the error over each whole triangle is within tolerance.
@@ -180,8 +182,8 @@ search detected, and a *lookup* is the program's own interpolation in a table, n
   tolerance. A rounded table is checked where its error peaks, but finding the peaks is only tested.
 - That each radius is rounded correctly, including the printed usable radius at which rounded tables
   are checked.
-- That `--decimals` is refused only if the rounded tables would break a rule, and that it changes
-  no file but tables.csv.
+- That `--decimals` is refused only if the rounded tables would break a rule, which just meeting an
+  edge doesn't, and that it changes no file but tables.csv.
 - That the bound on a triangle's error is never under what the C formula shows. The mesh's accuracy
   rests on that.
 - That the mesh fills the usable circle and stays inside it, with no gaps or overlaps.

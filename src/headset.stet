@@ -78,6 +78,26 @@ pub fn Headset.edge_radius(self) -> F64 {
   min(min(x, F64(@width) - x), min(y, F64(@height) - y))
 }
 
+// A radius may pass an edge by this share of the panel's width or height, and still only meet it.
+// That allows for a lookup's rounding, and for the center's, which grows with the panel: in floats,
+// 2160 - 2100.3 is 2e-13 under 59.7. Both may also go the other way, so this is well under 1e-15.
+const edge_slack = 3.0 * F64.epsilon()
+
+// Returns whether a circle of this radius around the lens's center is on the panel.
+pub fn Headset.fits_circle(self, radius: F64) -> Bool {
+  claim if radius <= @edge_radius() { result }
+  claim if result {
+    Vec2 { x, y } = @center()
+    (every gap in [x, F64(@width) - x] { radius - gap <= F64(@width) * 1e-15 })
+      and (every gap in [y, F64(@height) - y] { radius - gap <= F64(@height) * 1e-15 })
+  }
+
+  Vec2 { x, y } = @center()
+  (width, height) = (F64(@width), F64(@height))
+  radius - min(x, width - x) <= width * edge_slack
+    and radius - min(y, height - y) <= height * edge_slack
+}
+
 // The panel radius of the farthest corner.
 pub fn Headset.corner_radius(self) -> F64 {
   claim result > @edge_radius()

@@ -176,8 +176,9 @@ fn run(options: Options) {
   }
 
   // With --decimals, nothing is saved until this run's tables have been rounded without damage.
-  claim before RoundedTables.build(correction, decimals) {
+  claim before RoundedTables.build(given, correction, decimals) {
     options.decimals == decimals
+      and (last Headset.parse returned parsed and identical(parsed, given))
       and (last Correction.build returned tables and identical(tables, correction))
   }
 
@@ -200,7 +201,7 @@ fn run(options: Options) {
   headset_file = options.headset.path()
   described = Headset.parse(io.read(headset_file))
   built = Correction.build(described, options.tolerance)
-  rounded = options.decimals.map(decimals => RoundedTables.build(built, decimals))
+  rounded = options.decimals.map(decimals => RoundedTables.build(described, built, decimals))
   compared = comparison.compare(built)
   mesh_output: MeshOutput? = if options.mesh is some(file) {
     limit = options.max_vertices else default_max_vertices

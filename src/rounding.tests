@@ -3,7 +3,7 @@ import ./old_lens { Curve }
 import ./samples { flat, headset_of }
 
 fn round_to_pixels(headset: Headset) -> RoundedTables {
-  RoundedTables.build(Correction.build(headset, 50.0), 0)
+  RoundedTables.build(headset, Correction.build(headset, 50.0), 0)
 }
 
 test "the edge's entry may round off the panel only if the usable radius stays on it" {
@@ -62,7 +62,7 @@ fn Layout.headset(self, moved: F64) -> Headset {
 }
 
 fn round_to_tenths(headset: Headset) -> RoundedTables {
-  RoundedTables.build(Correction.build(headset, 50.0), 1)
+  RoundedTables.build(headset, Correction.build(headset, 50.0), 1)
 }
 
 test "a table may meet any edge, but not pass it by a part in 10¹⁵ of the panel" (layout: Layout) {
