@@ -1,22 +1,23 @@
 # Notes
 
 ## Open questions
-- Is refusing right where `--decimals` would break rule 1, 3, 4, 6 or 8? The ticket doesn't lift
-  those rules, so they win. At the default tolerance, wide.json is refused with 0 to 2 decimals, and
-  folding.json with 0 or 1.
-- Is it enough that rounded tables keep rules 4 and 8 out to the usable radius *as it's printed*? At
-  the exact radius, up to 0.1 px further out, even the ticket's case 3 is 1e-10 px off the panel.
+- Does the summary count as an output that mustn't be lost? Rule 14 covers only the four saved
+  files. If the shell sends the summary to one of them, as in `--mesh m.json > m.json`, that file is
+  saved whole, and the summary is lost.
 
 ## Rules that must always hold
 1. A table's entries are strictly increasing, so the picture never doubles back on itself.
 2. The center always maps to the center.
 3. Every stored entry returns to its target within tolerance through the old forward formula.
-4. The usable radius never extends past a detected fold, in any color.
+4. The usable radius never extends past a detected fold, in any color. Rounded tables are judged at
+   the usable radius as it's printed, and their last row may round up past its fold.
 5. No fold on the panel is missed, even a narrow one.
 6. A pixel that falls between two entries is within tolerance too.
 7. The headset file is never replaced. `--mesh` never replaces any headset's calibration, whether or
    not this run reads it.
-8. Inside the usable radius, the tables only light pixels that are on the panel.
+8. Inside the usable radius, the tables only light pixels that are on the panel. Rounded tables are
+   judged at the usable radius as it's printed, and their last row may round up past its fold or the
+   panel's corner.
 9. Every point of a saved mesh is seen within tolerance, in each color.
 10. The mesh never flips, leaves the panel or passes a fold.
 11. The mesh fills the usable circle with no gaps or overlaps, but for a sliver at its rim no wider
@@ -65,9 +66,9 @@
   little under that, so with one decimal it's 999.5.
 - Rounded tables are judged as they read back into 64-bit floats. The run is refused, with exit code
   1, if a column stops increasing, if an entry or a pixel between two is out of tolerance, or if the
-  printed usable radius is past a table's end, or is lit past the panel's edge or a fold.
+  printed usable radius is past a table's end, or is lit past the panel's edge or a fold. Rows
+  outside the usable radius count too.
 - A rounded table that passes an edge by up to about 7e-16 of the panel's width (or height) counts as
   meeting it.
 - The gap to the right or bottom edge is worked out in floats for the summary and the rows. So
   a lens and its mirror image may differ in a last digit, as 59.7 and 59.6 do.
-- Outside the usable radius, a table's last row may round up past its fold or the panel's corner.

@@ -67,6 +67,9 @@ headset file, a file that can't be read or saved, an `--out` or a `--mesh` that 
 headset file, two files of `--out` that are the same file, or a `--mesh` that would replace a file of
 `--out` or a file that isn't a mesh.
 
+A headset file that's reached through a link that leads out of the `--out` folder is refused too, as
+"access is denied". Give the file's own path instead.
+
 ## Fewer decimals
 With `--out`, `--decimals N` rounds each radius in tables.csv to the nearest number with N digits
 after the point, from 0 to 9. An exact half rounds up. Trailing zeros stay, there's no exponent, and
@@ -119,6 +122,9 @@ to. For any other file the run exits with 2 and saves nothing. Unless another re
 it says:
 
     lenswarp: --mesh would replace a file that isn't a mesh
+
+A named pipe is refused. With `--mesh /dev/stdout`, the summary follows the mesh, so the whole output
+isn't JSON.
 
 ## The headset file
 See [headsets/wide.json](headsets/wide.json). `width` and `height` are one eye's panel, and

@@ -86,3 +86,5 @@ These are in addition to the six above, which are still open.
 
 One more is unlikely to meet a user. Under `ulimit -f 500`, even a run that saves nothing panics at
 its first call of the C code, and blames "too many open files". Under `ulimit -f 1000` it works.
+
+The owner has since settled cases 1 to 9. NOTES.md and README.md give the rules.
