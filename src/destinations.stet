@@ -38,6 +38,8 @@ const output_streams: List<Text> = ["/dev/stdout", "/dev/stderr", "/dev/fd/1", "
 
 // Returns whether a save to `file` would lose anything but an earlier mesh.
 pub fn would_lose_non_mesh(file: Path) -> Bool {
+  claim never uses files except [files.read]
+
   if output_streams.has(file.display()) { return false }
   found = io.stat(file) else return false
   if found.kind is not :file or found.size == 0 { return false }

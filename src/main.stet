@@ -142,6 +142,8 @@ fn save(
     or is_same_output(placements_file, maps_file)
   if shares_file { fail Clash.out_and_out }
   if mesh_output is some(output) { output.check_contents() }
+
+  // This finishes what `check_can_save` leaves out for a file with hard links.
   for file in out_files { destinations.rehearse_save(file) }
 
   // The mesh is saved before the others, since a device may only refuse it as it's written.
