@@ -54,6 +54,9 @@ If one of them or the mesh can't be saved to, as when it's a folder or a named p
 Nor is any if two of them are the same file, by a hard link or a symbolic one, even to a file that
 doesn't exist yet.
 
+Only the saved files are kept apart. If the shell sends the summary to one of them, as in
+`--mesh m.json > m.json`, that file is saved whole and the summary is lost.
+
 Each file is replaced whole, but one at a time. If a save is interrupted, as by a kill or a full
 disk, new files may be left beside old ones, so run the command again.
 

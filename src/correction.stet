@@ -47,7 +47,7 @@ pub type Correction { pub readonly channels: [Channel; 3], pub readonly usable: 
   claim every channel in @channels { channel.allows(@usable.view_radius) }
   claim @channels[Int(@usable.color)].is_stopped_by(@usable.obstacle, @usable.view_radius)
 
-// The rule for the usable radius in NOTES.md. The 98% is written out, so that these don't share a
+// The rule for the usable radius in README.md. The 98% is written out, so that these don't share a
 // slip with the code. "Not beyond" is for a C formula whose answer at the edge isn't a number.
 pub spec fn Channel.allows(self, view_radius: F64) -> Bool {
   view_radius <= @table.last().target

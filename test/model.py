@@ -104,7 +104,7 @@ def first_fold(headset, color):
 
 
 def usable_limit(headset, folds):
-    """Returns the usable radius by the rule in NOTES.md, and the words for what stops it."""
+    """Returns the usable radius by the rule in README.md, and the words for what stops it."""
     x, y = center(headset)
     limits = []
     for color, fold in folds.items():
