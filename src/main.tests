@@ -595,3 +595,104 @@ test "rounded tables that pass an edge by a millionth of a pixel are refused" wi
       == CommandResult { exit_code: 1, stderr: "lenswarp: {message}\n" }
   })
 }
+
+const oblong = `{"width": 1700, "height": 980, "center_x": 500, "center_y": 480, `
+  + `"focal_length": 420, "red": {}, "green": {"scale": 1.25}, "blue": {"scale": 0.875}}`
+
+const oblong_summary = """
+  Usable viewing radius: 420.0 px (90.0° across), where blue meets the panel's edge.
+  The old inverse is within 250 px up to 420.0 px.
+
+  Color  Entries  Table covers  Fold
+  red          3     1300.0 px  none
+  green        3     1625.0 px  none
+  blue         3     1137.5 px  none
+
+  The worst in each ring, in pixels:
+  Out to  old error  new error  old fringe  new fringe
+    42.0      0.000      0.000       0.000       0.000
+    84.0      0.000      0.000       0.000       0.000
+   126.0      0.000      0.000       0.000       0.000
+   168.0      0.000      0.000       0.000       0.000
+   210.0      0.000      0.000       0.000       0.000
+   252.0      0.000      0.000       0.000       0.000
+   294.0      0.000      0.000       0.000       0.000
+   336.0      0.000      0.000       0.000       0.000
+   378.0      0.000      0.000       0.000       0.000
+   420.0      0.000      0.000       0.000       0.000
+
+  """
+
+data SavedMesh is json.Json { vertices: List<[F64; 8]>, triangles: List<[Int; 3]> }
+
+test "the smallest mesh has four vertices and three triangles" with scenarios {
+  with_tool(() => {
+    write_file("oblong", oblong)
+    write_file("mesh.json", "")
+    expect run_command("oblong -t 250 --mesh mesh.json --max-vertices 4")
+      == CommandResult { stdout: oblong_summary }
+    saved = json.decode_strict<SavedMesh>(read_file("mesh.json") else panic("it was saved"))
+    expect saved.vertices.size == 4 and saved.triangles == [[0, 1, 2], [0, 2, 3], [0, 3, 1]]
+  })
+}
+
+test "of several refusals, the first is reported, and no file changes" with scenarios {
+  blue_only = `{"width": 2160, "height": 2160, "focal_length": 1250, `
+    + `"red": {}, "green": {}, "blue": {"scale": 1.014, "k1": 0.24, "k2": 0.29}}`
+  files: List<(Text, Text)> = [
+    ("blue_only", blue_only),
+    ("a/maps.svg", wide),
+    ("b/placements.csv", "old\n"),
+    ("b/tables.csv/keep.txt", "keep\n"),
+    ("c/placements.csv/keep.txt", "keep\n"),
+  ]
+
+  (command, exit_code, message) = each(
+    (
+      "blue_only -t 3e-9 --mesh blue_only",
+      1,
+      "the blue curve can't be solved to this tolerance in 64-bit floats",
+    ),
+    (
+      "wide --out o --decimals 2 --mesh m --max-vertices 300",
+      1,
+      "--decimals 2 is too few: the blue table would be out of tolerance",
+    ),
+    ("a/maps.svg --out a --mesh a/maps.svg", 2, "--out would replace the headset file"),
+    ("wide --out b --mesh b/placements.csv", 2, "--mesh would replace a file of --out"),
+    ("wide --out c --mesh folding", 2, `"c/placements.csv": it's a folder`),
+  )
+
+  with_tool(() => {
+    for (path, text) in files { write_file(path, text) }
+    before = all_files()
+    expect run_command(command) == CommandResult { exit_code, stderr: "lenswarp: {message}\n" }
+    expect all_files() == before
+  })
+}
+
+fn all_files() -> Map<Text, List<u8>> {
+  var files = Map<Text, List<u8>>()
+  scenarios.main_host().edit_disk(disk => { files = copy disk.files })
+  files
+}
+
+test "rounded tables that miss the usable radius beside a fold are refused" with scenarios {
+  (k1, damage) = each(
+    (-2966, "would light the usable radius past its fold"),
+    (-3617, "would end inside the usable radius"),
+  )
+
+  with_tool(() => {
+    lens = `{"width": 2400, "height": 1800, "focal_length": 1000, "red": {}, "green": {}, `
+      + "\"blue\": \{\"k1\": {k1}}}"
+    write_file("lens", lens)
+    before = all_files()
+    expect run_command("lens -t 50 --out o --decimals 0") == CommandResult {
+      exit_code: 1,
+      stderr: "lenswarp: --decimals 0 is too few: the blue table {damage}\n",
+    }
+
+    expect all_files() == before
+  })
+}
