@@ -1,11 +1,6 @@
 import ./headset { Distortion }
 import ./old_lens { OldLens }
-import ./samples { Shape, flat, folding, headset_of }
-
-// With a focal length of 1,000, this folds at `panel_radius`, which is seen two thirds as far out.
-fn folding_at(panel_radius: F64) -> Distortion {
-  Distortion { k1: -1.0 / (3.0 * (panel_radius / 1000.0).powi(2)) }
-}
+import ./samples { Shape, flat, folding_at, folds_at_1000, headset_of, headset_of_shapes }
 
 test "with no fold, the color that's magnified least meets the panel's edge first" {
   correction =
@@ -23,8 +18,8 @@ test "one color's fold limits all three, even if its edge is seen nearer the cen
 }
 
 test "a fold just outside the edge keeps its margin, and one far outside is no obstacle" {
-  expect Correction.build(headset_of(folding), 0.05).usable.obstacle == :fold
-  narrow = Headset { ..headset_of(folding), height: 1200 }
+  expect Correction.build(headset_of(folds_at_1000), 0.05).usable.obstacle == :fold
+  narrow = Headset { ..headset_of(folds_at_1000), height: 1200 }
   usable = Correction.build(narrow, 0.05).usable
   expect usable.obstacle == :panel_edge and usable.view_radius.is_near(528.0, 1e-9)
 }
@@ -39,7 +34,7 @@ test "the nearer of the edge and the fold's margin sets the radius, on a wide or
   )
 
   (width, height) = each((2400, short_side), (short_side, 2400))
-  usable = Correction.build(Headset { ..headset_of(folding), width, height }, 2.0).usable
+  usable = Correction.build(Headset { ..headset_of(folds_at_1000), width, height }, 2.0).usable
   expect usable.obstacle == obstacle and usable.view_radius.is_near(radius, 1e-9)
 }
 
@@ -64,20 +59,10 @@ test "a curve that overflows is refused by its color" {
   expect Correction.build(headset, 0.05) fails Unsolvable { color: :green }
 }
 
-test "each color can draw the usable rim, on the panel and before its fold" (
-  red: Shape,
-  green: Shape,
-  blue: Shape,
-) {
-  headset = Headset {
-    ..headset_of(red.curve()),
-    green: headset_of(green.curve()).green,
-    blue: headset_of(blue.curve()).blue,
-  }
-
-  correction = Correction.build(headset, 2.0)
+test "each color can draw the usable rim, on the panel and before its fold" (shapes: [Shape; 3]) {
+  correction = Correction.build(headset_of_shapes(shapes), 2.0)
   rim = correction.usable.view_radius
-  for at, shape in [red, green, blue] {
+  for at, shape in shapes {
     channel = correction.channels[at]
     radius = channel.table.panel_radius(rim) else panic("the table should reach the rim")
     expect OldLens.forward(shape.curve(), radius).is_near(rim, 2.0)

@@ -1,13 +1,14 @@
 import ./comparison { compare }
 import ./headset { Color, Distortion, Headset }
 import ./old_lens { OldLens }
-import ./samples { flat, folding, fringing, headset_of }
+import ./samples { flat, folds_at_1000, fringing, headset_of }
 
 data Row { color: Text, view_radius: F64, panel_radius: F64 }
 Row is csv.Csv
 
 test "the saved tables read back exactly" {
-  built = Correction.build(Headset { ..headset_of(folding), red: Distortion { k1: 0.2 } }, 0.05)
+  built =
+    Correction.build(Headset { ..headset_of(folds_at_1000), red: Distortion { k1: 0.2 } }, 0.05)
   rows = csv.decode<Row>(tables(built), ',')
   for at, color in ["red", "green", "blue"] {
     expect rows.filter(row => row.color == color).map(row => (row.view_radius, row.panel_radius))

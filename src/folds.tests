@@ -1,13 +1,13 @@
 import ./old_lens { OldLens }
-import ./samples { Shape, flat, folding, pincushion }
+import ./samples { Shape, flat, folds_at_1000, pincushion }
 
 test "a curve that keeps rising has no fold" {
   expect find_first(each(flat, pincushion), 5000.0) is none
 }
 
 test "a fold is found only if it's within the radius" {
-  expect find_first(folding, 999.0) is none
-  expect find_first(folding, 1001.0) is some(fold)
+  expect find_first(folds_at_1000, 999.0) is none
+  expect find_first(folds_at_1000, 1001.0) is some(fold)
     and fold.panel.is_near(1000.0, 1e-9)
     and fold.view.is_near(2000.0 / 3.0, 1e-9)
 }

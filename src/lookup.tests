@@ -1,5 +1,5 @@
 import ./old_lens { OldLens }
-import ./samples { Shape, flat, folding, pincushion }
+import ./samples { Shape, flat, folds_at_1000, pincushion }
 
 fn table_to_1000(curve: Curve, tolerance: Positive = 0.05) -> Table {
   Table.build(curve, Ray.through(curve, 1000.0), tolerance)
@@ -13,7 +13,7 @@ test "a flat lens needs only its two ends" {
 }
 
 test "entries crowd together toward a fold" {
-  targets = table_to_1000(folding).entries.map(entry => entry.target)
+  targets = table_to_1000(folds_at_1000).entries.map(entry => entry.target)
   last_gap = targets[targets.size - 1] - targets[targets.size - 2]
   expect targets[1] > 100.0 * last_gap
 }

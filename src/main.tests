@@ -1,11 +1,14 @@
 // These tests run the real main on a simulated machine.
 import server/scenarios { CommandResult, read_file, run_command, write_file }
-
-const wide: Str = embed "../headsets/wide.json"
-const folding: Str = embed "../headsets/folding.json"
+import ./samples { folding_json, wide_json }
 
 fn with_tool(scene: fn()) {
-  scenarios.run(main, autostart: false, files: [("wide", wide), ("folding", folding)], scene)
+  scenarios.run(
+    main,
+    autostart: false,
+    files: [("wide", wide_json), ("folding", folding_json)],
+    scene,
+  )
 }
 
 const wide_summary = """
@@ -56,7 +59,7 @@ test "each failure has its message and its exit code" with scenarios {
   )
 
   with_tool(() => {
-    write_file("damaged", wide.replace("0.994", "-1"))
+    write_file("damaged", wide_json.replace("0.994", "-1"))
     expect run_command(command)
       == CommandResult { exit_code: u8(exit_code), stderr: "lenswarp: {message}\n" }
   })
@@ -79,7 +82,7 @@ test "a folder that can't be made is reported" with scenarios {
   with_tool(() => {
     outcome = run_command("wide --out wide")
     expect outcome.exit_code == 2 and outcome.stdout == ""
-    expect read_file("wide") == wide
+    expect read_file("wide") == wide_json
   })
 }
 
@@ -87,14 +90,14 @@ test "--out never replaces the headset file, but may save beside it" with scenar
   names = ["tables.csv", "placements.csv", "maps.svg"]
   taken = each(names)
   with_tool(() => {
-    write_file("lens/{taken}", wide)
+    write_file("lens/{taken}", wide_json)
     outcome = run_command("lens/{taken} --out ./lens/")
-    expect read_file("lens/{taken}") == wide
+    expect read_file("lens/{taken}") == wide_json
     expect names.count(name => read_file("lens/{name}") is not none) == 1
     expect outcome
       == CommandResult { exit_code: 2, stderr: "lenswarp: --out would replace the headset file\n" }
 
-    write_file("lens/wide.json", wide)
+    write_file("lens/wide.json", wide_json)
     expect run_command("lens/wide.json --out lens") == CommandResult { stdout: wide_summary }
   })
 }
@@ -121,7 +124,7 @@ test "a full disk is reported, and leaves each file whole" with scenarios {
   })
 }
 
-fn wide_with(fields: Str) -> Text { wide.replace(`"height"`, fields + `, "height"`) }
+fn wide_with(fields: Str) -> Text { wide_json.replace(`"height"`, fields + `, "height"`) }
 
 const shifted_summary = """
   Usable viewing radius: 1322.6 px (93.2° across), where red meets the panel's edge.
@@ -316,7 +319,7 @@ test "a run whose mesh is refused saves no file and prints no summary" with scen
     write_file("low", wide_with(`"center_y": 2160`))
     expect run_command(command + each("", " --out results"))
       == CommandResult { exit_code: u8(exit_code), stderr: "lenswarp: {message}\n" }
-    expect read_file("m") == "old" and read_file("wide") == wide
+    expect read_file("m") == "old" and read_file("wide") == wide_json
     expect out_names.all(name => read_file("results/{name}") is none)
   })
 }
@@ -537,7 +540,7 @@ const not_a_mesh = CommandResult {
 }
 
 test "--mesh never replaces another headset's file, even one with a mistake in it" with scenarios {
-  draft = folding.replace("k3", "k_3")
+  draft = folding_json.replace("k3", "k_3")
   with_tool(() => {
     expect run_command("--mesh folding wide") == not_a_mesh
     expect run_command("folding") == CommandResult { stdout: fine_folding_summary }
@@ -641,7 +644,7 @@ test "of several refusals, the first is reported, and no file changes" with scen
     + `"red": {}, "green": {}, "blue": {"scale": 1.014, "k1": 0.24, "k2": 0.29}}`
   files: List<(Text, Text)> = [
     ("blue_only", blue_only),
-    ("a/maps.svg", wide),
+    ("a/maps.svg", wide_json),
     ("b/placements.csv", "old\n"),
     ("b/tables.csv/keep.txt", "keep\n"),
     ("c/placements.csv/keep.txt", "keep\n"),

@@ -2,7 +2,9 @@ import math { tau }
 import vectors { vec2 }
 import ./headset { Color, Distortion }
 import ./old_lens { Curve, OldLens }
-import ./samples { Hundredths, Shape, flat, folding, fringing, headset_of }
+import ./samples {
+  Hundredths, Shape, flat, folding_at, folds_at_1000, fringing, headset_of, headset_of_shapes,
+}
 
 fn mesh_of(headset: Headset, tolerance: Positive) -> Mesh {
   Mesh.build(headset, Correction.build(headset, tolerance), tolerance, 65536)
@@ -49,14 +51,7 @@ test "any lens, anywhere on the panel, gets a mesh that fills its circle within 
   shift: (Hundredths, Hundredths),
 ) {
   center = vec2(1200.0 + F64(shift.0) * 9.7, 900.0 + F64(shift.1) * 7.3)
-  headset = Headset {
-    ..headset_of(shapes[0].curve()),
-    green: headset_of(shapes[1].curve()).green,
-    blue: headset_of(shapes[2].curve()).blue,
-    center_x: center.x,
-    center_y: center.y,
-  }
-
+  headset = Headset { ..headset_of_shapes(shapes), center_x: center.x, center_y: center.y }
   correction = Correction.build(headset, 10.0)
   mesh = Mesh.build(headset, correction, 10.0, 65536)
   expect mesh.vertices[0] == Vertex { view: Point.zero(), lit: [center; 3] }
@@ -92,7 +87,7 @@ test "the check refuses a mesh that's flipped only in the view" {
 }
 
 test "the check refuses a point that's off the panel or past its own color's fold" {
-  headset = Headset { ..headset_of(flat), blue: headset_of(folding).blue }
+  headset = Headset { ..headset_of(flat), blue: folding_at(1000.0) }
   [red, _, blue] = Correction.build(headset, 2.0).channels
   expect can_light(headset, red, each(vec2(0.0, 0.0), vec2(2400.0, 1800.0)))
   outside = each(vec2(-1e-9, 9.0), vec2(9.0, -1e-9), vec2(2400.001, 9.0), vec2(9.0, 1800.001))
@@ -104,7 +99,7 @@ test "the check refuses a point that's off the panel or past its own color's fol
 test "a mesh that floats can't hold is refused" {
   headset = each(
     // The panel's coordinates go in steps of 64 pixels here.
-    Headset { ..headset_of(folding), width: 1_000_000_000_000_000_000 },
+    Headset { ..headset_of(folds_at_1000), width: 1_000_000_000_000_000_000 },
     // Here a triangle's area underflows.
     headset_of(Curve { ..flat, scale: 1e-200 }),
     Headset { ..headset_of(flat), center_x: 1e-200 },

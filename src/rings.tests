@@ -1,8 +1,5 @@
 import ./headset { Headset }
-import ./samples { flat, fringing, headset_of }
-
-const wide: Str = embed "../headsets/wide.json"
-const folding: Str = embed "../headsets/folding.json"
+import ./samples { flat, folding_json, fringing, headset_of, wide_json }
 
 fn sizes(headset: Headset, tolerance: Positive, max_vertices: Int = 65536) -> List<Int> {
   lay_out(Correction.build(headset, tolerance), tolerance, max_vertices).map(ring => ring.size)
@@ -47,7 +44,7 @@ test "a sector fans out from both ends of its inner side, and the last one close
 }
 
 test "both samples fit with room to spare" {
-  text = each(wide, folding)
+  text = each(wide_json, folding_json)
   (tolerance, limit) = each((0.05, 65536), (0.5, 8192))
   expect sizes(Headset.parse(text), tolerance).sum() <= limit / 2
 }

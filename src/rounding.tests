@@ -1,6 +1,6 @@
 import ./headset { Distortion, Headset }
 import ./old_lens { Curve }
-import ./samples { flat, headset_of }
+import ./samples { flat, folding_at, headset_of }
 
 fn round_to_pixels(headset: Headset) -> RoundedTables {
   RoundedTables.build(headset, Correction.build(headset, 50.0), 0)
@@ -28,7 +28,7 @@ test "a line that meets the edge exactly at the usable radius is kept" {
 test "rounding can't move a fold's entry so far that the usable radius passes the fold" {
   // The entry at the fold rounds from (6.4, 9.6) to (6, 10), or from (7.07, 10.6) to (7, 11).
   (fold, expected) = each((9.6, Damage.too_short), (10.6, Damage.past_fold))
-  blue = Distortion { k1: -1.0 / (3.0 * (fold / 1000.0).powi(2)) }
+  blue = folding_at(fold)
   expect round_to_pixels(Headset { ..headset_of(flat), blue }) fails TooFewDecimals {
     decimals: 0,
     color: :blue,

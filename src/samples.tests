@@ -1,12 +1,22 @@
 // Curves and headsets that the tests share.
+import arrays
 import ./headset { Distortion, Headset }
 import ./old_lens { Curve }
+
+// The sample headsets' files.
+pub const wide_json: Str = embed "../headsets/wide.json"
+pub const folding_json: Str = embed "../headsets/folding.json"
 
 pub const flat = Curve { focal_length: 1000.0 }
 pub const pincushion = Curve { focal_length: 1000.0, k1: 0.22, k2: 0.24 }
 
-// It folds at a panel radius of 1,000, which is seen at 2,000 / 3.
-pub const folding = Curve { focal_length: 1000.0, k1: -1.0 / 3.0 }
+// Its fold is seen at 2,000 / 3.
+pub const folds_at_1000 = Curve { focal_length: 1000.0, k1: -1.0 / 3.0 }
+
+// With a focal length of 1,000, this folds at `panel_radius`, which is seen two thirds as far out.
+pub fn folding_at(panel_radius: F64) -> Distortion {
+  Distortion { k1: -1.0 / (3.0 * (panel_radius / 1000.0).powi(2)) }
+}
 
 pub type Hundredths = Int where -100 <= it <= 100
 
@@ -23,11 +33,21 @@ pub fn Shape.curve(self) -> Curve {
   }
 }
 
+fn distortion_of(curve: Curve) -> Distortion {
+  Curve { scale, k1, k2, k3, .. } = curve
+  Distortion { scale, k1, k2, k3 }
+}
+
 // A headset whose three colors bend alike. Its nearest edge is at 900, and its corner at 1,500.
 pub fn headset_of(curve: Curve) -> Headset {
-  Curve { focal_length, scale, k1, k2, k3 } = curve
-  same = Distortion { scale, k1, k2, k3 }
+  (focal_length, same) = (curve.focal_length, distortion_of(curve))
   Headset { width: 2400, height: 1800, focal_length, red: same, green: same, blue: same }
+}
+
+// The same panel, with a shape for each of red, green and blue.
+pub fn headset_of_shapes(shapes: [Shape; 3]) -> Headset {
+  [red, green, blue] = arrays.map(shapes, shape => distortion_of(shape.curve()))
+  Headset { ..headset_of(flat), red, green, blue }
 }
 
 // Each color bends differently, so no two versions, colors or flaws can be mistaken for each other.

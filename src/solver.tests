@@ -1,5 +1,5 @@
 import ./old_lens { OldLens }
-import ./samples { folding, pincushion }
+import ./samples { folds_at_1000, pincushion }
 
 fn solve_within_1000(curve: Curve, target: F64, precision: F64) -> Ray? {
   solve(curve, target, Ray.through(curve, 0.0), Ray.through(curve, 1000.0), precision)
@@ -14,10 +14,11 @@ test "it finds the pixel that the old inverse misses" {
 
 test "it doesn't crawl beside a fold" {
   target = 999.0 * (1.0 - 0.998001 / 3.0)
-  expect solve_within_1000(folding, target, 1e-9) is some(ray) and ray.panel.is_near(999.0, 1e-6)
+  expect solve_within_1000(folds_at_1000, target, 1e-9) is some(ray)
+    and ray.panel.is_near(999.0, 1e-6)
   expect OldLens.forward.calls.size <= 50
 }
 
 test "a target that the curve never reaches has no answer" {
-  expect solve_within_1000(folding, each(-1.0, 700.0, F64.nan()), 1e-9) is none
+  expect solve_within_1000(folds_at_1000, each(-1.0, 700.0, F64.nan()), 1e-9) is none
 }
