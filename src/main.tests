@@ -3,19 +3,51 @@ import server/scenarios { CommandResult, read_file, run_command, write_file }
 import ./samples { folding_json, wide_json }
 import ./summaries
 
+fn wide_with(fields: Str) -> Text { wide_json.replace(`"height"`, fields + `, "height"`) }
+
+// The headset files that every test starts with.
+const headsets: List<(Text, Text)> = [
+  ("wide", wide_json),
+  ("folding", folding_json),
+  ("shifted", wide_with(`"center_x": 1105, "center_y": 1059`)),
+  ("speck", wide_with(`"center_x": 1e-200`)),  // Its usable circle is too small for floats.
+  ("low", wide_with(`"center_y": 2160`)),      // Its center is on the panel's border.
+]
+
 fn with_tool(scene: fn()) {
-  scenarios.run(
-    main,
-    autostart: false,
-    files: [("wide", wide_json), ("folding", folding_json)],
-    scene,
-  )
+  scenarios.run(main, autostart: false, () => {
+    for (name, text) in headsets { write_file(name, text) }
+    scene()
+  })
 }
 
+const out_names: List<Text> = ["tables.csv", "placements.csv", "maps.svg"]
+const saved_names: List<Text> = out_names + ["mesh.json"]
+
+fn printed(summary: Str) -> CommandResult { CommandResult { stdout: summary } }
+
+fn refusal(exit_code: Int, message: Str) -> CommandResult {
+  CommandResult { exit_code, stderr: "lenswarp: {message}\n" }
+}
+
+// A refused run prints just its message, and adds, changes or removes no file.
+fn expect_refused(command: Str, exit_code: Int, message: Str) {
+  before = all_files()
+  expect run_command(command) == refusal(exit_code, message)
+  expect all_files() == before
+}
+
+fn all_files() -> Map<Text, List<u8>> {
+  var files = Map<Text, List<u8>>()
+  scenarios.main_host().edit_disk(disk => { files = copy disk.files })
+  expect files.size >= headsets.size
+  files
+}
+
+fn has_mesh(path: Str) -> Bool { read_file(path)?.starts_with(`{"vertices":[[0,0,`) == true }
+
 test "the summary of a lens with no fold" with scenarios {
-  with_tool(() => {
-    expect run_command("wide") == CommandResult { stdout: summaries.wide }
-  })
+  with_tool(() => { expect run_command("wide") == printed(summaries.wide) })
 }
 
 test "a fold is reported, and limits the radius" with scenarios {
@@ -37,45 +69,35 @@ test "each failure has its message and its exit code" with scenarios {
 
   with_tool(() => {
     write_file("damaged", wide_json.replace("0.994", "-1"))
-    expect run_command(command)
-      == CommandResult { exit_code: u8(exit_code), stderr: "lenswarp: {message}\n" }
+    expect_refused(command, exit_code, message)
   })
 }
 
 test "--out saves the results, and a run that's refused leaves them alone" with scenarios {
   with_tool(() => {
-    expect run_command("wide --out results") == CommandResult { stdout: summaries.wide }
+    expect run_command("wide --out results") == printed(summaries.wide)
     tables = read_file("results/tables.csv")
     expect tables?.starts_with("color,view_radius,panel_radius\nred,0,0\n") == true
     expect read_file("results/placements.csv")?.starts_with("version,") == true
     expect read_file("results/maps.svg")?.starts_with("<svg ") == true
 
-    expect run_command("folding --out results -t 1e-13").exit_code == 1
-    expect read_file("results/tables.csv") == tables
+    message = "the red curve can't be solved to this tolerance in 64-bit floats"
+    expect_refused("folding --out results -t 1e-13", 1, message)
   })
 }
 
 test "a folder that can't be made is reported" with scenarios {
-  with_tool(() => {
-    outcome = run_command("wide --out wide")
-    expect outcome.exit_code == 2 and outcome.stdout == ""
-    expect read_file("wide") == wide_json
-  })
+  with_tool(() => expect_refused("wide --out wide", 2, `"wide": it isn't a folder`))
 }
 
 test "--out never replaces the headset file, but may save beside it" with scenarios {
-  names = ["tables.csv", "placements.csv", "maps.svg"]
-  taken = each(names)
+  taken = each(out_names)
   with_tool(() => {
     write_file("lens/{taken}", wide_json)
-    outcome = run_command("lens/{taken} --out ./lens/")
-    expect read_file("lens/{taken}") == wide_json
-    expect names.count(name => read_file("lens/{name}") is not none) == 1
-    expect outcome
-      == CommandResult { exit_code: 2, stderr: "lenswarp: --out would replace the headset file\n" }
+    expect_refused("lens/{taken} --out ./lens/", 2, "--out would replace the headset file")
 
     write_file("lens/wide.json", wide_json)
-    expect run_command("lens/wide.json --out lens") == CommandResult { stdout: summaries.wide }
+    expect run_command("lens/wide.json --out lens") == printed(summaries.wide)
   })
 }
 
@@ -83,17 +105,14 @@ test "a full disk is reported, and leaves each file whole" with scenarios {
   with_tool(() => {
     expect run_command("wide --out before").exit_code == 0
     expect run_command("folding --out after").exit_code == 0
-    names = ["tables.csv", "placements.csv", "maps.svg"]
-    for name in names {
+    for name in out_names {
       write_file("results/{name}", read_file("before/{name}") else panic("it was saved"))
     }
 
     // That's room for the tables, but not for the placements.
     scenarios.main_host().edit_disk(disk => { disk.free_bytes = 100_000 })
-    expect run_command("folding --out results") == CommandResult {
-      exit_code: 2,
-      stderr: "lenswarp: \"results/placements.csv\": the disk is full\n",
-    }
+    expect run_command("folding --out results")
+      == refusal(2, `"results/placements.csv": the disk is full`)
 
     expect read_file("results/tables.csv") == read_file("after/tables.csv")
     expect read_file("results/placements.csv") == read_file("before/placements.csv")
@@ -101,33 +120,20 @@ test "a full disk is reported, and leaves each file whole" with scenarios {
   })
 }
 
-fn wide_with(fields: Str) -> Text { wide_json.replace(`"height"`, fields + `, "height"`) }
-
 test "the summary of a lens that sits off center" with scenarios {
   with_tool(() => {
-    write_file("shifted", wide_with(`"center_x": 1105, "center_y": 1059`))
-    expect run_command("shifted") == CommandResult { stdout: summaries.shifted }
+    expect run_command("shifted") == printed(summaries.shifted)
 
     barrel = `{"width": 2400, "height": 1800, "focal_length": 1000, "center_x": 999.5, `
       + `"red": {"k1": -0.1}, "green": {"k1": -0.11}, "blue": {"k1": -0.13}}`
     write_file("barrel", barrel)
-    expect run_command("barrel") == CommandResult { stdout: summaries.barrel }
+    expect run_command("barrel") == printed(summaries.barrel)
   })
 }
 
 test "a center on the panel's border is refused" with scenarios {
-  with_tool(() => {
-    write_file("low", wide_with(`"center_y": 2160`))
-    expect run_command("low") == CommandResult {
-      exit_code: 2,
-      stderr: "lenswarp: low: center_y must be above 0 and below the height\n",
-    }
-  })
+  with_tool(() => expect_refused("low", 2, "low: center_y must be above 0 and below the height"))
 }
-
-const out_names = ["tables.csv", "placements.csv", "maps.svg"]
-
-fn has_mesh(path: Str) -> Bool { read_file(path)?.starts_with(`{"vertices":[[0,0,`) == true }
 
 const earlier_mesh = """
 
@@ -147,16 +153,15 @@ test "--mesh replaces an earlier mesh, and prints the same summary" with scenari
 
   with_tool(() => {
     write_file("mesh.json", earlier_mesh)
-    expect run_command(command) == CommandResult { stdout: summary }
+    expect run_command(command) == printed(summary)
     expect has_mesh("mesh.json")
   })
 }
 
 test "the mesh may go in a new --out folder, whose other files don't change" with scenarios {
   with_tool(() => {
-    write_file("shifted", wide_with(`"center_x": 1105, "center_y": 1059`))
     expect run_command("shifted --out results --mesh results/mesh.json")
-      == CommandResult { stdout: summaries.shifted }
+      == printed(summaries.shifted)
     expect has_mesh("results/mesh.json")
 
     expect run_command("shifted --out plain").exit_code == 0
@@ -196,25 +201,16 @@ test "a run whose mesh is refused saves no file and prints no summary" with scen
   with_tool(() => {
     write_file("m", "old")
     write_file("flat", `{"width": 2160, "height": 2160, "focal_length": 1250, ` + no_bending)
-    write_file("speck", wide_with(`"center_x": 1e-200`))
-    write_file("low", wide_with(`"center_y": 2160`))
-    expect run_command(command + each("", " --out results"))
-      == CommandResult { exit_code: u8(exit_code), stderr: "lenswarp: {message}\n" }
-    expect read_file("m") == "old" and read_file("wide") == wide_json
-    expect out_names.all(name => read_file("results/{name}") is none)
+    expect_refused(command + each("", " --out results"), exit_code, message)
   })
 }
 
 test "--mesh never replaces a file of --out, even one that isn't there yet" with scenarios {
-  taken = each(out_names)
-  before: Text? = each(none, some("old"))
+  (taken, is_there) = (each(out_names), each(false, true))
   with_tool(() => {
-    if before is some(text) { write_file("results/{taken}", text) }
-    expect run_command("wide -t 50 --out results --mesh ./results/{taken}")
-      == CommandResult { exit_code: 2, stderr: "lenswarp: --mesh would replace a file of --out\n" }
-    for name in out_names {
-      expect read_file("results/{name}") == if name == taken { before } else { none }
-    }
+    if is_there { write_file("results/{taken}", "old") }
+    command = "wide -t 50 --out results --mesh ./results/{taken}"
+    expect_refused(command, 2, "--mesh would replace a file of --out")
   })
 }
 
@@ -243,7 +239,7 @@ test "--decimals rounds tables.csv, and prints the same summary" with scenarios 
 
   with_tool(() => {
     write_file("unbent", unbent)
-    expect run_command("{command} --out results") == CommandResult { stdout: summary }
+    expect run_command("{command} --out results") == printed(summary)
     tables = read_file("results/tables.csv") else panic("it was saved")
     expect tables.starts_with("color,view_radius,panel_radius\n")
     for row in rows.words() { expect tables.contains("\n{row}\n") }
@@ -252,22 +248,18 @@ test "--decimals rounds tables.csv, and prints the same summary" with scenarios 
 
 test "--decimals changes no other file" with scenarios {
   with_tool(() => {
-    write_file("shifted", wide_with(`"center_x": 1105, "center_y": 1059`))
     expect run_command("shifted --out results --decimals 9 -t 0.5 --mesh results/mesh.json")
-      == CommandResult { stdout: summaries.shifted_at_half_px }
+      == printed(summaries.shifted_at_half_px)
     expect run_command("shifted --out plain -t 0.5 --mesh plain/mesh.json").exit_code == 0
-    for name in ["tables.csv", "placements.csv", "maps.svg", "mesh.json"] {
+    for name in saved_names {
       expect (read_file("results/{name}") == read_file("plain/{name}")) == (name != "tables.csv")
     }
   })
 }
 
 test "--decimals needs --out" with scenarios {
-  with_tool(() => {
-    expect run_command("wide --decimals 5" + each("", " --mesh mesh.json"))
-      == CommandResult { exit_code: 2, stderr: "lenswarp: --decimals needs --out (see --help)\n" }
-    expect read_file("mesh.json") is none
-  })
+  command = "wide --decimals 5" + each("", " --mesh mesh.json")
+  with_tool(() => expect_refused(command, 2, "--decimals needs --out (see --help)"))
 }
 
 test "a run whose decimals are refused saves no file and prints no summary" with scenarios {
@@ -287,38 +279,28 @@ test "a run whose decimals are refused saves no file and prints no summary" with
   )
 
   with_tool(() => {
-    write_file("speck", wide_with(`"center_x": 1e-200`))
     for name in out_names { write_file("results/{name}", "old") }
-    expect run_command("{command} --out results --mesh m")
-      == CommandResult { exit_code: u8(exit_code), stderr: "lenswarp: --decimals {message}\n" }
-    expect read_file("m") is none and out_names.all(name => read_file("results/{name}") == "old")
+    expect_refused("{command} --out results --mesh m", exit_code, "--decimals {message}")
   })
 }
 
 test "a folder in place of maps.svg is refused before anything is saved" with scenarios {
   with_tool(() => {
     write_file("o/maps.svg/keep.txt", "keep\n")
-    expect run_command("wide --mesh mesh.json --out o")
-      == CommandResult { exit_code: 2, stderr: "lenswarp: \"o/maps.svg\": it's a folder\n" }
-    expect ["mesh.json", "o/tables.csv", "o/placements.csv"].all(path => read_file(path) is none)
-    expect read_file("o/maps.svg/keep.txt") == "keep\n"
+    expect_refused("wide --mesh mesh.json --out o", 2, `"o/maps.svg": it's a folder`)
   })
 }
 
 test "a file that may not be written is refused before anything is saved" with scenarios {
-  names = ["mesh.json", "tables.csv", "placements.csv", "maps.svg"]
-  read_only = each(names)
+  read_only = each(saved_names)
   with_tool(() => {
     write_file("o/{read_only}", "old")
     scenarios.main_host().run_function(() => {
       file_details.chmod("o/{read_only}", 0o444) catch e { panic("{e}") }
     })
 
-    expect run_command("wide -t 50 --out o --mesh o/mesh.json")
-      == CommandResult { exit_code: 2, stderr: "lenswarp: \"o/{read_only}\": access is denied\n" }
-    for name in names {
-      expect read_file("o/{name}") == if name == read_only { "old" } else { none }
-    }
+    message = "\"o/{read_only}\": access is denied"
+    expect_refused("wide -t 50 --out o --mesh o/mesh.json", 2, message)
   })
 }
 
@@ -335,41 +317,31 @@ test "a folder that may not be written is refused, even if its files have hard l
       }
     })
 
-    expect run_command("wide -t 50 --out o --mesh m")
-      == CommandResult { exit_code: 2, stderr: "lenswarp: \"o/tables.csv\": access is denied\n" }
-    expect read_file("m") is none
+    expect_refused("wide -t 50 --out o --mesh m", 2, `"o/tables.csv": access is denied`)
   })
-}
-
-const not_a_mesh = CommandResult {
-  exit_code: 2,
-  stderr: "lenswarp: --mesh would replace a file that isn't a mesh\n",
 }
 
 test "--mesh never replaces another headset's file, even one with a mistake in it" with scenarios {
-  draft = folding_json.replace("k3", "k_3")
+  message = "--mesh would replace a file that isn't a mesh"
   with_tool(() => {
-    expect run_command("--mesh folding wide") == not_a_mesh
-    expect run_command("folding") == CommandResult { stdout: summaries.folding }
+    expect_refused("--mesh folding wide", 2, message)
+    expect run_command("folding") == printed(summaries.folding)
 
-    write_file("draft", draft)
-    expect run_command("wide --out o --mesh draft") == not_a_mesh
-    expect read_file("draft") == draft and out_names.all(name => read_file("o/{name}") is none)
+    write_file("draft", folding_json.replace("k3", "k_3"))
+    expect_refused("wide --out o --mesh draft", 2, message)
   })
 }
 
-fn round_lens_at(field: Str, position: Str) -> CommandResult {
-  lens = `{"width": 2160, "height": 2160, "focal_length": 1250, `
+fn lens_at(field: Str, position: Str) -> Text {
+  `{"width": 2160, "height": 2160, "focal_length": 1250, `
     + "\"{field}\": {position}, "
     + `"red": {"k1": 0.2}, "green": {"k1": 0.2}, "blue": {"k1": 0.2}}`
-  write_file("lens", lens)
-  run_command("lens -t 1 --out o --decimals 1")
 }
 
 test "rounded tables that just meet an edge are saved for either eye" with scenarios {
   with_tool(() => {
-    expect round_lens_at(each("center_x", "center_y"), each("59.7", "2100.3"))
-      == CommandResult { stdout: summaries.near_edge_at_1_px }
+    write_file("lens", lens_at(each("center_x", "center_y"), each("59.7", "2100.3")))
+    expect run_command("lens -t 1 --out o --decimals 1") == printed(summaries.near_edge_at_1_px)
     expect read_file("o/tables.csv")?.contains("\nred,59.7,59.7\n") == true
   })
 }
@@ -377,8 +349,8 @@ test "rounded tables that just meet an edge are saved for either eye" with scena
 test "rounded tables that pass an edge by a millionth of a pixel are refused" with scenarios {
   message = "--decimals 1 is too few: the red table would light the usable radius off the panel"
   with_tool(() => {
-    expect round_lens_at("center_y", "2100.300001")
-      == CommandResult { exit_code: 1, stderr: "lenswarp: {message}\n" }
+    write_file("lens", lens_at("center_y", "2100.300001"))
+    expect_refused("lens -t 1 --out o --decimals 1", 1, message)
   })
 }
 
@@ -392,7 +364,7 @@ test "the smallest mesh has four vertices and three triangles" with scenarios {
     write_file("oblong", oblong)
     write_file("mesh.json", "")
     expect run_command("oblong -t 250 --mesh mesh.json --max-vertices 4")
-      == CommandResult { stdout: summaries.oblong_at_250_px }
+      == printed(summaries.oblong_at_250_px)
     saved = json.decode_strict<SavedMesh>(read_file("mesh.json") else panic("it was saved"))
     expect saved.vertices.size == 4 and saved.triangles == [[0, 1, 2], [0, 2, 3], [0, 3, 1]]
   })
@@ -401,14 +373,6 @@ test "the smallest mesh has four vertices and three triangles" with scenarios {
 test "of several refusals, the first is reported, and no file changes" with scenarios {
   blue_only = `{"width": 2160, "height": 2160, "focal_length": 1250, `
     + `"red": {}, "green": {}, "blue": {"scale": 1.014, "k1": 0.24, "k2": 0.29}}`
-  files: List<(Text, Text)> = [
-    ("blue_only", blue_only),
-    ("a/maps.svg", wide_json),
-    ("b/placements.csv", "old\n"),
-    ("b/tables.csv/keep.txt", "keep\n"),
-    ("c/placements.csv/keep.txt", "keep\n"),
-  ]
-
   (command, exit_code, message) = each(
     (
       "blue_only -t 3e-9 --mesh blue_only",
@@ -426,17 +390,13 @@ test "of several refusals, the first is reported, and no file changes" with scen
   )
 
   with_tool(() => {
-    for (path, text) in files { write_file(path, text) }
-    before = all_files()
-    expect run_command(command) == CommandResult { exit_code, stderr: "lenswarp: {message}\n" }
-    expect all_files() == before
+    write_file("blue_only", blue_only)
+    write_file("a/maps.svg", wide_json)
+    write_file("b/placements.csv", "old\n")
+    write_file("b/tables.csv/keep.txt", "keep\n")
+    write_file("c/placements.csv/keep.txt", "keep\n")
+    expect_refused(command, exit_code, message)
   })
-}
-
-fn all_files() -> Map<Text, List<u8>> {
-  var files = Map<Text, List<u8>>()
-  scenarios.main_host().edit_disk(disk => { files = copy disk.files })
-  files
 }
 
 test "rounded tables that miss the usable radius beside a fold are refused" with scenarios {
@@ -445,16 +405,11 @@ test "rounded tables that miss the usable radius beside a fold are refused" with
     (-3617, "would end inside the usable radius"),
   )
 
+  lens = `{"width": 2400, "height": 1800, "focal_length": 1000, "red": {}, "green": {}, `
+    + "\"blue\": \{\"k1\": {k1}}}"
   with_tool(() => {
-    lens = `{"width": 2400, "height": 1800, "focal_length": 1000, "red": {}, "green": {}, `
-      + "\"blue\": \{\"k1\": {k1}}}"
     write_file("lens", lens)
-    before = all_files()
-    expect run_command("lens -t 50 --out o --decimals 0") == CommandResult {
-      exit_code: 1,
-      stderr: "lenswarp: --decimals 0 is too few: the blue table {damage}\n",
-    }
-
-    expect all_files() == before
+    message = "--decimals 0 is too few: the blue table {damage}"
+    expect_refused("lens -t 50 --out o --decimals 0", 1, message)
   })
 }
