@@ -3,7 +3,8 @@
 import collections
 import random
 
-from model import COLORS, check_entries, corner_radius, first_fold, run
+from model import COLORS, check_entries, corner_radius, first_fold
+from program import run_with_out, saved_entries
 
 
 def grazing_curve(rng, focal_length):
@@ -30,9 +31,11 @@ for _ in range(60):
 
     # Only where each table ends matters here, so the tolerance is one that any curve can meet.
     tolerance = 1e12
-    run(headset, tolerance)
+    run_with_out(headset, tolerance)
     for color in COLORS:
-        _, end = check_entries(headset, color, tolerance)
+        entries = saved_entries(color)
+        check_entries(headset, color, entries, tolerance)
+        _, end = entries[-1]
         fold, corner = first_fold(headset, color), corner_radius(headset)
         assert end <= (fold or corner), ("it goes past a fold", color, headset)
 

@@ -5,11 +5,12 @@ import shutil
 import subprocess
 import tempfile
 
-from model import HEADSETS
+from program import refusal, run
+from samples import WIDE_FILE
 
-HEADSET = "lenswarp: --mesh would replace the headset file\n"
-OUT = "lenswarp: --mesh would replace a file of --out\n"
-SAME = "lenswarp: two files of --out are the same file\n"
+HEADSET = "--mesh would replace the headset file"
+OUT = "--mesh would replace a file of --out"
+SAME = "two files of --out are the same file"
 
 # Each case has a shell command that sets it up, the options, and the refusal if there is one.
 CASES = [
@@ -26,17 +27,17 @@ CASES = [
     ("mkdir r; ln -s m r/maps.svg", "--out r/. --mesh r/m", OUT),
     ("mkdir r; echo old > m; ln m r/maps.svg", "--out r --mesh m", OUT),
     ("mkdir r; ln -s tables.csv r/placements.csv", "--out r", SAME),
-    ("cp lens.json other; ln other m", "--mesh m", "lenswarp: --mesh would replace a file that isn't a mesh\n"),
-    ("", "--out r --mesh r/deeper/m", 'lenswarp: "r/deeper/m": no such file or folder\n'),
-    ("", "--out r --mesh r", 'lenswarp: "r": it\'s a folder\n'),
-    ("", "--out r --mesh r/", 'lenswarp: "r/": the path or the operation is invalid\n'),
-    ("mkdir r; ln -s new/ r/maps.svg", "--out r --mesh m", 'lenswarp: "r/maps.svg": the path or the operation is invalid\n'),
-    ("mkdir -p r/maps.svg", "--out r --mesh /dev/stdout", 'lenswarp: "r/maps.svg": it\'s a folder\n'),
-    ("", "--out lens.json --mesh m", 'lenswarp: "lens.json": it isn\'t a folder\n'),
-    ("", "--out r/. --mesh r/./m", ""),
-    ("", "--out r --mesh tables.csv", ""),
-    ("ln -s r link", "--out r --mesh link/m", ""),
-    ("ln -s elsewhere m", "--out r --mesh m", ""),
+    ("cp lens.json other; ln other m", "--mesh m", "--mesh would replace a file that isn't a mesh"),
+    ("", "--out r --mesh r/deeper/m", '"r/deeper/m": no such file or folder'),
+    ("", "--out r --mesh r", '"r": it\'s a folder'),
+    ("", "--out r --mesh r/", '"r/": the path or the operation is invalid'),
+    ("mkdir r; ln -s new/ r/maps.svg", "--out r --mesh m", '"r/maps.svg": the path or the operation is invalid'),
+    ("mkdir -p r/maps.svg", "--out r --mesh /dev/stdout", '"r/maps.svg": it\'s a folder'),
+    ("", "--out lens.json --mesh m", '"lens.json": it isn\'t a folder'),
+    ("", "--out r/. --mesh r/./m", None),
+    ("", "--out r --mesh tables.csv", None),
+    ("ln -s r link", "--out r --mesh link/m", None),
+    ("ln -s elsewhere m", "--out r --mesh m", None),
 ]
 
 
@@ -44,18 +45,17 @@ def contents(folder):
     return {path: path.read_bytes() for path in folder.rglob("*") if path.is_file()}
 
 
-for setup, options, refusal in CASES:
+for setup, options, message in CASES:
     with tempfile.TemporaryDirectory() as name:
         folder = pathlib.Path(name)
-        shutil.copy(HEADSETS / "wide.json", folder / "lens.json")
+        shutil.copy(WIDE_FILE, folder / "lens.json")
         subprocess.run(setup, shell=True, cwd=folder, check=True)
         before = contents(folder)
 
-        command = f'"$PROGRAM" lens.json --tolerance 50 {options}'
-        done = subprocess.run(command, shell=True, cwd=folder, capture_output=True, encoding="utf-8")
-        assert (done.returncode, done.stderr) == (2 if refusal else 0, refusal), (options, done)
-        if refusal:
-            assert done.stdout == "" and contents(folder) == before, options
+        result = run("lens.json", "--tolerance", 50, *[word.replace("$PWD", name) for word in options.split()], cwd=folder)
+        if message:
+            assert result == refusal(2, message) and contents(folder) == before, (options, result)
         else:
+            assert (result.exit_code, result.stderr) == (0, ""), (options, result)
             assert (folder / options.split()[-1]).read_text().startswith('{"vertices":'), options
             assert (folder / "r/tables.csv").read_text().startswith("color,"), options

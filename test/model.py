@@ -1,45 +1,11 @@
-"""What the scripts expect of the program, worked out apart from it.
+"""A model of the lens and its tables, which shares no code with the program.
 
 Folds are counted in exact fractions by Sturm's theorem, so none is too narrow to be seen here.
 """
-import csv
-import json
 import math
-import os
-import pathlib
-import subprocess
 from fractions import Fraction
 
 COLORS = ("red", "green", "blue")
-HEADSETS = pathlib.Path(__file__).resolve().parent.parent / "headsets"
-
-
-def run(headset, tolerance):
-    """Runs the built program, $PROGRAM, which saves in out/. Returns what it prints."""
-    pathlib.Path("headset.json").write_text(json.dumps(headset))
-    command = [os.environ["PROGRAM"], "headset.json", "--tolerance", str(tolerance), "--out", "out"]
-    return subprocess.check_output(command, encoding="utf-8")
-
-
-def random_headset(rng, is_centered):
-    headset = {side: round(4000 ** rng.random() ** 0.25) for side in ("width", "height")}
-    if not is_centered:
-        for field, side in (("center_x", "width"), ("center_y", "height")):
-            headset[field] = headset[side] * rng.uniform(0.01, 0.99)
-
-    # The focal length may be extreme, and the coefficients then make up for it.
-    reach = 10.0 ** rng.choice([0, 0, rng.uniform(-50, 50), -51, 53.5])
-    headset["focal_length"] = corner_radius(headset) / reach
-    strength = rng.choice([0.1, 0.5, 3])
-    for color in COLORS:
-        curve = {f"k{n}": rng.uniform(-strength, strength) / reach**n / reach**n for n in (1, 2, 3)}
-        headset[color] = {"scale": rng.uniform(0.5, 1.5), **curve}
-    return headset
-
-
-def saved_rows(name):
-    with open(f"out/{name}") as file:
-        yield from csv.DictReader(file)
 
 
 def magnification(headset, color, radius):
@@ -116,21 +82,11 @@ def usable_limit(headset, folds):
     return min(limits)
 
 
-def saved_entries(color):
-    return [
-        (float(row["view_radius"]), float(row["panel_radius"]))
-        for row in saved_rows("tables.csv")
-        if row["color"] == color
-    ]
-
-
-def check_entries(headset, color, tolerance):
-    """Checks the rules for a color's saved table, and returns its last entry."""
-    entries = saved_entries(color)
+def check_entries(headset, color, entries, tolerance):
+    """Checks the rules for a color's table, whose entries are (view radius, panel radius)."""
     assert entries[0] == (0, 0)
     for (view, panel), (next_view, next_panel) in zip(entries, entries[1:]):
         assert view < next_view and panel < next_panel, (color, view)
         for share in (0.25, 0.5, 0.75, 1):
             seen = forward(headset, color, panel + (next_panel - panel) * share)
             assert abs(seen - (view + (next_view - view) * share)) <= tolerance, (color, view, share)
-    return entries[-1]

@@ -5,10 +5,10 @@ import os
 import pathlib
 import random
 import socket
-import subprocess
 import tempfile
 
-from model import HEADSETS
+from program import printed, refusal, run
+from samples import WIDE_FILE
 
 MESH = "mesh.json"
 OUT_NAMES = ["tables.csv", "placements.csv", "maps.svg"]
@@ -16,10 +16,9 @@ NOT_A_FILE = "it's a pipe, a socket or a device that can't be used here"
 UNSAVABLE = {"folder": "it's a folder", "pipe": NOT_A_FILE, "socket": NOT_A_FILE}
 
 
-def run(names):
+def save(names):
     mesh = ["--mesh", f"o/{MESH}"] if MESH in names else []
-    command = [os.environ["PROGRAM"], HEADSETS / "wide.json", "--tolerance", "50", "--out", "o", *mesh]
-    return subprocess.run(command, capture_output=True, encoding="utf-8", timeout=60)
+    return run(WIDE_FILE, "--tolerance", 50, "--out", "o", *mesh, timeout=60)
 
 
 def make(kind, path):
@@ -64,7 +63,7 @@ def identity(path):
     return path.stat().st_ino if path.exists() else path.resolve()
 
 
-def refusal(folder, kinds):
+def expected_message(folder, kinds):
     out_files = {identity(folder / name) for name in OUT_NAMES}
     if MESH in kinds and identity(folder / MESH) in out_files:
         return "--mesh would replace a file of --out"
@@ -83,7 +82,7 @@ def contents(folder):
 
 
 out = pathlib.Path("o")
-summary = run([MESH] + OUT_NAMES).stdout
+summary = save([MESH] + OUT_NAMES).stdout
 outputs = contents(out)
 
 rng = random.Random(1)
@@ -94,14 +93,14 @@ for names in [OUT_NAMES, [MESH] + OUT_NAMES] * 75:
         out.mkdir()
         kinds = fill(out, names, rng)
         before = contents(out)
-        message = refusal(out, kinds)
+        message = expected_message(out, kinds)
 
-        ran = run(names)
+        result = save(names)
         if message:
-            assert (ran.returncode, ran.stdout, ran.stderr) == (2, "", f"lenswarp: {message}\n"), (kinds, ran)
+            assert result == refusal(2, message), (kinds, result)
             assert contents(out) == before, ("a refused run changed the folder", kinds)
         else:
-            assert (ran.returncode, ran.stdout, ran.stderr) == (0, summary, ""), (kinds, ran)
+            assert result == printed(summary), (kinds, result)
             assert contents(out) == before | {(out / name).resolve().name: outputs[name] for name in names}, kinds
         endings[message] += 1
 

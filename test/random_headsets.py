@@ -5,7 +5,9 @@ import math
 import random
 import re
 
-from model import COLORS, check_entries, corner_radius, first_fold, random_headset, run, usable_limit
+from model import COLORS, check_entries, corner_radius, first_fold, usable_limit
+from program import run_with_out, saved_entries
+from samples import random_headset
 
 
 def is_rounded_down(text, radius):
@@ -14,10 +16,12 @@ def is_rounded_down(text, radius):
 
 def check_run(headset, tolerance):
     """Returns the words for what stops the usable radius."""
-    summary = run(headset, tolerance)
+    summary = run_with_out(headset, tolerance)
     folds = {color: first_fold(headset, color) for color in COLORS}
     for color, fold in folds.items():
-        last_view, last_panel = check_entries(headset, color, tolerance)
+        entries = saved_entries(color)
+        check_entries(headset, color, entries, tolerance)
+        last_view, last_panel = entries[-1]
         assert math.isclose(last_panel, fold or corner_radius(headset), rel_tol=1e-9), color
 
         row = re.search(rf"^{color} +\d+ +(\S+) px +(?:none|at panel radius (\S+) px)$", summary, re.M)

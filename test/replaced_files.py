@@ -5,14 +5,14 @@ import pathlib
 import random
 import re
 import shutil
-import subprocess
 
-from model import HEADSETS
+from program import printed, refusal, run, run_ok
+from samples import FOLDING_FILE, WIDE_FILE
 
 REPLACEABLE = re.compile(rb'\Z|[ \t\r\n]*\{[ \t\r\n]*"vertices"')
-REFUSAL = b"lenswarp: --mesh would replace a file that isn't a mesh\n"
-CALIBRATION = (HEADSETS / "folding.json").read_bytes()
-COMMAND = [os.environ["PROGRAM"], HEADSETS / "wide.json", "--tolerance", "50", "--mesh"]
+REFUSAL = refusal(2, "--mesh would replace a file that isn't a mesh")
+CALIBRATION = FOLDING_FILE.read_bytes()
+ARGUMENTS = [WIDE_FILE, "--tolerance", 50, "--mesh"]
 
 
 def random_contents(rng):
@@ -30,7 +30,7 @@ def random_contents(rng):
 
 
 file = pathlib.Path("file")
-summary = subprocess.check_output([*COMMAND, file])
+summary = run_ok(*ARGUMENTS, file)
 mesh = file.read_bytes()
 os.symlink(file, "link")
 
@@ -38,24 +38,24 @@ rng = random.Random(1)
 for contents in [b"", b"\n", CALIBRATION, mesh] + [random_contents(rng) for _ in range(150)]:
     file.write_bytes(contents)
     options = [rng.choice(["file", "link"]), *rng.choice([[], ["--out", "o"]])]
-    ran = subprocess.run(COMMAND + options, capture_output=True)
-    context = (options, re.sub(rb"[ \t\r\n]+", b" ", contents)[:40], ran.returncode, ran.stderr)
+    result = run(*ARGUMENTS, *options)
+    context = (options, re.sub(rb"[ \t\r\n]+", b" ", contents)[:40], result)
     if REPLACEABLE.match(contents):
-        assert (ran.returncode, ran.stdout, file.read_bytes()) == (0, summary, mesh), context
+        assert result == printed(summary) and file.read_bytes() == mesh, context
         shutil.rmtree("o", ignore_errors=True)
     else:
-        assert (ran.returncode, ran.stdout, ran.stderr) == (2, b"", REFUSAL), context
+        assert result == REFUSAL, context
         assert file.read_bytes() == contents and not any(pathlib.Path("o").glob("*")), context
 
 # A descriptor is judged by its file too.
 file.write_bytes(CALIBRATION)
 with file.open("rb") as stream:
-    ran = subprocess.run([*COMMAND, "/dev/stdin"], stdin=stream, capture_output=True)
-assert (ran.returncode, ran.stderr, file.read_bytes()) == (2, REFUSAL, CALIBRATION), ran
+    result = run(*ARGUMENTS, "/dev/stdin", stdin=stream)
+assert result == REFUSAL and file.read_bytes() == CALIBRATION, result
 
 # Standard output is only added to, so its file may hold anything.
 for name in ("/dev/stdout", "/dev/fd/1"):
     file.write_bytes(b"log\n")
     with file.open("ab") as stream:
-        subprocess.run([*COMMAND, name], stdout=stream, check=True)
-    assert file.read_bytes() == b"log\n" + mesh + summary, name
+        run_ok(*ARGUMENTS, name, stdout=stream)
+    assert file.read_bytes() == b"log\n" + mesh + summary.encode(), name

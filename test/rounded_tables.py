@@ -2,16 +2,15 @@
 """Checks that --decimals saves exactly the rounded tables, and refuses just those that break a rule."""
 import collections
 import decimal
-import json
 import os
 import pathlib
 import random
-import re
 import shutil
-import subprocess
 from fractions import Fraction
 
-from model import COLORS, HEADSETS, center, corner_radius, first_fold, forward, random_headset, run, saved_rows
+from model import COLORS, center, corner_radius, first_fold, forward
+from program import printed, printed_usable_radius, refusal, run, run_with_out, saved_rows, write_headset
+from samples import FOLDING, WIDE, random_headset
 
 decimal.setcontext(decimal.Context(prec=400, rounding=decimal.ROUND_HALF_UP))
 
@@ -53,8 +52,8 @@ def worst_error(headset, color, view, panel, next_view, next_panel):
 
 def check_runs(headset, tolerance, all_decimals):
     """Yields how each run ended."""
-    summary = run(headset, tolerance)
-    rim = read_back(re.match(r"Usable viewing radius: (\S+) px", summary)[1])
+    summary = run_with_out(headset, tolerance)
+    rim = read_back(printed_usable_radius(summary))
     folds = {color: first_fold(headset, color) for color in COLORS}
     for decimals in all_decimals:
         rows = [
@@ -65,17 +64,15 @@ def check_runs(headset, tolerance, all_decimals):
         for color in COLORS:
             entries = [(read_back(view), read_back(panel)) for name, view, panel in rows if name == color]
             for rule in broken_rules(headset, color, entries, tolerance, rim, folds[color]):
-                refusals[f"lenswarp: --decimals {decimals} is too few: the {color} table {rule}\n"] = rule
+                refusals[refusal(1, f"--decimals {decimals} is too few: the {color} table {rule}")] = rule
 
-        options = ["--tolerance", str(tolerance), "--out", "rounded", "--decimals", str(decimals)]
-        ran = subprocess.run([os.environ["PROGRAM"], "headset.json", *options], capture_output=True, encoding="utf-8")
-        context = (headset, options, ran.stderr, refusals)
+        result = run(write_headset(headset), "--tolerance", tolerance, "--out", "rounded", "--decimals", decimals)
+        context = (headset, tolerance, decimals, result, refusals)
         if refusals:
-            assert (ran.returncode, ran.stdout) == (1, "") and ran.stderr in refusals, context
-            assert not os.path.exists("rounded"), context
-            yield refusals[ran.stderr]
+            assert result in refusals and not os.path.exists("rounded"), context
+            yield refusals[result]
         else:
-            assert (ran.returncode, ran.stdout) == (0, summary), context
+            assert result == printed(summary), context
             expected = {path.name: path.read_text("utf-8") for path in pathlib.Path("out").iterdir()}
             expected["tables.csv"] = "color,view_radius,panel_radius\n" + "".join(",".join(row) + "\n" for row in rows)
             assert {path.name: path.read_text("utf-8") for path in pathlib.Path("rounded").iterdir()} == expected, context
@@ -84,25 +81,24 @@ def check_runs(headset, tolerance, all_decimals):
 
 
 endings = collections.Counter()
-wide, folding = (json.loads((HEADSETS / name).read_text()) for name in ("wide.json", "folding.json"))
-for sample in (wide, folding):
+for sample in (WIDE, FOLDING):
     for tolerance in (5, 0.05):
         endings.update(check_runs(sample, tolerance, range(10)))
 
 # Without --decimals, these view radii have an exponent.
 for scale in (1e-10, 1e25, 1e300):
-    scaled = wide | {color: wide[color] | {"scale": scale} for color in COLORS}
+    scaled = WIDE | {color: WIDE[color] | {"scale": scale} for color in COLORS}
     endings.update(check_runs(scaled, 100 * scale, (0, 9)))
 
 # A fold this near the center has a margin of less than half a pixel.
 for fold in (9.6, 10.6):
-    near_fold = wide | {"blue": {"scale": 1, "k1": -((wide["focal_length"] / fold) ** 2) / 3}}
+    near_fold = WIDE | {"blue": {"scale": 1, "k1": -((WIDE["focal_length"] / fold) ** 2) / 3}}
     endings.update(check_runs(near_fold, 5, (0, 1)))
 
 # These tables just meet an edge: at an entry with one decimal, and between two with none.
 for field in ("center_x", "center_y"):
     for position in (59.7, 2100.3):
-        near_edge = wide | {field: position} | {color: {"scale": 1, "k1": 0.2} for color in COLORS}
+        near_edge = WIDE | {field: position} | {color: {"scale": 1, "k1": 0.2} for color in COLORS}
         endings.update(check_runs(near_edge, 50, (0, 1)))
 
 rng = random.Random(1)

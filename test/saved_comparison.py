@@ -5,12 +5,13 @@ placements.csv, the printed rings and maps.svg are each compared with placements
 out here, from three guesses or from the saved tables.
 """
 import bisect
-import json
 import math
 import re
 from xml.etree import ElementTree
 
-from model import COLORS, HEADSETS, forward, magnification, run, saved_entries, saved_rows
+from model import COLORS, forward, magnification
+from program import run_with_out, saved_entries, saved_rows
+from samples import FOLDING, WIDE
 
 VERSIONS = {"old": "Old inverse", "new": "New tables"}
 FLAWS = {"error": "pixel error", "fringe": "color fringe"}
@@ -127,9 +128,8 @@ def check_maps(version):
     check_test_pattern(version, discs[f"{title}: test pattern"])
 
 
-for sample, tolerance in (("wide.json", 0.5), ("folding.json", 0.05)):
-    headset = json.loads((HEADSETS / sample).read_text())
-    summary = run(headset, tolerance)
+for headset, tolerance in ((WIDE, 0.5), (FOLDING, 0.05)):
+    summary = run_with_out(headset, tolerance)
     rows = list(saved_rows("placements.csv"))
     rim = float(rows[-1]["view_radius"])
     assert summary.startswith(f"Usable viewing radius: {math.floor(rim * 10) / 10} px")

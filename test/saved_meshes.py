@@ -5,16 +5,14 @@ With a tolerance as its argument, it checks just the wide sample, with room for 
 """
 import json
 import math
-import os
 import pathlib
 import random
-import subprocess
 import sys
 from fractions import Fraction
 
-from model import (
-    COLORS, HEADSETS, center, corner_radius, first_fold, magnification, random_headset, usable_limit,
-)
+from model import COLORS, center, corner_radius, first_fold, magnification, usable_limit
+from program import run_ok, write_headset
+from samples import FOLDING, WIDE, random_headset
 
 PROBES = [(i / 6, j / 6, (6 - i - j) / 6) for i in range(7) for j in range(7 - i)]
 
@@ -57,9 +55,7 @@ def check_color(headset, color, view, lit, triangles, tolerance):
 
 
 def save_mesh(headset, tolerance, limit):
-    pathlib.Path("headset.json").write_text(json.dumps(headset))
-    options = ["--tolerance", str(tolerance), "--mesh", "mesh.json", "--max-vertices", str(limit)]
-    subprocess.check_output([os.environ["PROGRAM"], "headset.json", *options])
+    run_ok(write_headset(headset), "--tolerance", tolerance, "--mesh", "mesh.json", "--max-vertices", limit)
     return pathlib.Path("mesh.json").read_text()
 
 
@@ -86,13 +82,8 @@ def check_mesh(text, headset, tolerance, limit, probed=300):
             assert max(math.dist(point, center(headset)) for point in points) < folds[color]
 
 
-def sample_headset(name):
-    return json.loads((HEADSETS / name).read_text())
-
-
 def check_samples():
-    for name in ("wide.json", "folding.json"):
-        headset = sample_headset(name)
+    for headset in (WIDE, FOLDING):
         for tolerance, limit, probed in ((0.05, 65536, 2000), (0.5, 8192, 16384), (5000, 4, 3)):
             text = save_mesh(headset, tolerance, limit)
             check_mesh(text, headset, tolerance, limit, probed)
@@ -111,8 +102,8 @@ def check_random_headsets(rng, count):
 
 
 if len(sys.argv) > 1:
-    wide, fine = sample_headset("wide.json"), float(sys.argv[1])
-    check_mesh(save_mesh(wide, fine, 1000000), wide, fine, 1000000, probed=5000)
+    fine = float(sys.argv[1])
+    check_mesh(save_mesh(WIDE, fine, 1000000), WIDE, fine, 1000000, probed=5000)
 else:
     check_samples()
     check_random_headsets(random.Random(1), 80)

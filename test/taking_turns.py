@@ -1,18 +1,16 @@
 #!/usr/bin/env python3
 """Holds one eye's run in the middle of its saves, and starts the other eye's in the same folder."""
-import json
 import os
 import pathlib
 import signal
-import subprocess
 import time
 
-from model import HEADSETS
+from program import start, write_headset
+from samples import WIDE
 
 
-def start(eye, folder, mesh):
-    command = [os.environ["PROGRAM"], f"{eye}.json", "--out", folder, "--mesh", mesh]
-    return subprocess.Popen(command, stdout=subprocess.PIPE)
+def start_eye(eye, folder, mesh):
+    return start(f"{eye}.json", "--out", folder, "--mesh", mesh)
 
 
 def finish(process):
@@ -24,17 +22,16 @@ def contents(folder):
     return {path.name: path.read_bytes() for path in pathlib.Path(folder).iterdir()}
 
 
-wide = json.loads((HEADSETS / "wide.json").read_text())
 for eye, center_x in (("left", 1105), ("right", 1050)):
-    pathlib.Path(f"{eye}.json").write_text(json.dumps(wide | {"center_x": center_x}))
-finish(start("right", "alone", "alone/mesh.json"))
+    write_headset(WIDE | {"center_x": center_x}, f"{eye}.json")
+finish(start_eye("right", "alone", "alone/mesh.json"))
 
 os.symlink("b", "link")
 for folder, spelling, is_killed in (("a", "./a/.", False), ("b", "link", False), ("c", os.path.abspath("c"), True)):
     # The mesh is far larger than a pipe holds, so this run is stuck until it's read.
-    with start("left", folder, "/dev/stdout") as first:
+    with start_eye("left", folder, "/dev/stdout") as first:
         assert first.stdout.read(1) == b"{"
-        with start("right", spelling, f"{folder}/mesh.json") as second:
+        with start_eye("right", spelling, f"{folder}/mesh.json") as second:
             time.sleep(2)
             saved_out_of_turn = list(contents(folder))
             if is_killed:
@@ -49,11 +46,11 @@ for folder, spelling, is_killed in (("a", "./a/.", False), ("b", "link", False),
 # The turn lasts until the last file is saved, so the first run may be paused after any of them.
 for name in contents("alone"):
     folder = f"after-{name}"
-    with start("left", folder, f"{folder}/mesh.json") as first:
+    with start_eye("left", folder, f"{folder}/mesh.json") as first:
         while not os.path.exists(f"{folder}/{name}") and first.poll() is None:
             time.sleep(0.0001)
         first.send_signal(signal.SIGSTOP)
-        with start("right", folder, f"{folder}/mesh.json") as second:
+        with start_eye("right", folder, f"{folder}/mesh.json") as second:
             time.sleep(1)
             first.send_signal(signal.SIGCONT)
             finish(first)
