@@ -219,7 +219,7 @@ formula, and counts folds in exact fractions:
 | test/largest_mesh.sh | The same, for a mesh of 970,000 vertices |
 | slow/finest_tolerance.sh | The largest tables |
 
-test/mesh_paths.py tries links and other spellings of `--mesh` and `--out` on a real disk, and
+test/path_spellings.py tries links and other spellings of `--mesh` and `--out` on a real disk, and
 test/random_destinations.py puts files, folders, pipes, sockets and links where the four files go.
 test/replaced_files.py gives `--mesh` files that begin like a mesh, or nearly do.
 test/taking_turns.py pauses or kills one run while another saves into the same folder.

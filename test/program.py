@@ -65,3 +65,14 @@ def saved_entries(color):
         for row in saved_rows("tables.csv")
         if row["color"] == color
     ]
+
+
+def contents(folder):
+    """Returns all that's below a folder, by path: a link's target, a file's bytes, or else a mode."""
+
+    def content(path):
+        if path.is_symlink():
+            return path.readlink()
+        return path.read_bytes() if path.is_file() else path.stat().st_mode
+
+    return {str(path.relative_to(folder)): content(path) for path in pathlib.Path(folder).rglob("*")}

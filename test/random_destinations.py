@@ -7,7 +7,7 @@ import random
 import socket
 import tempfile
 
-from program import printed, refusal, run
+from program import contents, printed, refusal, run
 from samples import WIDE_FILE
 
 MESH = "mesh.json"
@@ -71,14 +71,6 @@ def expected_message(folder, kinds):
         if kind in UNSAVABLE:
             return f'"o/{name}": {UNSAVABLE[kind]}'
     return "two files of --out are the same file" if len(out_files) < 3 else None
-
-
-def contents(folder):
-    """Returns the bytes of each ordinary file, and the mode of everything else."""
-    return {
-        path.name: path.read_bytes() if path.is_file() and not path.is_symlink() else path.lstat().st_mode
-        for path in folder.iterdir()
-    }
 
 
 out = pathlib.Path("o")

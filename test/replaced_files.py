@@ -6,7 +6,7 @@ import random
 import re
 import shutil
 
-from program import printed, refusal, run, run_ok
+from program import contents, printed, refusal, run, run_ok
 from samples import FOLDING_FILE, WIDE_FILE
 
 REPLACEABLE = re.compile(rb'\Z|[ \t\r\n]*\{[ \t\r\n]*"vertices"')
@@ -35,17 +35,17 @@ mesh = file.read_bytes()
 os.symlink(file, "link")
 
 rng = random.Random(1)
-for contents in [b"", b"\n", CALIBRATION, mesh] + [random_contents(rng) for _ in range(150)]:
-    file.write_bytes(contents)
+for held in [b"", b"\n", CALIBRATION, mesh] + [random_contents(rng) for _ in range(150)]:
+    file.write_bytes(held)
     options = [rng.choice(["file", "link"]), *rng.choice([[], ["--out", "o"]])]
     result = run(*ARGUMENTS, *options)
-    context = (options, re.sub(rb"[ \t\r\n]+", b" ", contents)[:40], result)
-    if REPLACEABLE.match(contents):
+    context = (options, re.sub(rb"[ \t\r\n]+", b" ", held)[:40], result)
+    if REPLACEABLE.match(held):
         assert result == printed(summary) and file.read_bytes() == mesh, context
         shutil.rmtree("o", ignore_errors=True)
     else:
         assert result == REFUSAL, context
-        assert file.read_bytes() == contents and not any(pathlib.Path("o").glob("*")), context
+        assert file.read_bytes() == held and not contents("o"), context
 
 # A descriptor is judged by its file too.
 file.write_bytes(CALIBRATION)

@@ -3,13 +3,12 @@
 import collections
 import decimal
 import os
-import pathlib
 import random
 import shutil
 from fractions import Fraction
 
 from model import COLORS, center, corner_radius, first_fold, forward
-from program import printed, printed_usable_radius, refusal, run, run_with_out, saved_rows, write_headset
+from program import contents, printed, printed_usable_radius, refusal, run, run_with_out, saved_rows, write_headset
 from samples import FOLDING, WIDE, random_headset
 
 decimal.setcontext(decimal.Context(prec=400, rounding=decimal.ROUND_HALF_UP))
@@ -73,9 +72,8 @@ def check_runs(headset, tolerance, all_decimals):
             yield refusals[result]
         else:
             assert result == printed(summary), context
-            expected = {path.name: path.read_text("utf-8") for path in pathlib.Path("out").iterdir()}
-            expected["tables.csv"] = "color,view_radius,panel_radius\n" + "".join(",".join(row) + "\n" for row in rows)
-            assert {path.name: path.read_text("utf-8") for path in pathlib.Path("rounded").iterdir()} == expected, context
+            tables = "color,view_radius,panel_radius\n" + "".join(",".join(row) + "\n" for row in rows)
+            assert contents("rounded") == contents("out") | {"tables.csv": tables.encode()}, context
             shutil.rmtree("rounded")
             yield "saved"
 

@@ -1,11 +1,10 @@
 #!/usr/bin/env python3
 """Holds one eye's run in the middle of its saves, and starts the other eye's in the same folder."""
 import os
-import pathlib
 import signal
 import time
 
-from program import start, write_headset
+from program import contents, start, write_headset
 from samples import WIDE
 
 
@@ -16,10 +15,6 @@ def start_eye(eye, folder, mesh):
 def finish(process):
     process.communicate(timeout=60)
     assert process.returncode == 0, process
-
-
-def contents(folder):
-    return {path.name: path.read_bytes() for path in pathlib.Path(folder).iterdir()}
 
 
 for eye, center_x in (("left", 1105), ("right", 1050)):
