@@ -201,7 +201,7 @@ search detected, and a *lookup* is the program's own interpolation in a table, n
 - That the folder's lock keeps other runs out until the last file is saved.
 - The C code, the comparison, and all that's printed or saved.
 
-The searches for folds and peaks (src/folds.stet) and the bound on a triangle's error
+The searches for folds and peaks (src/slopes.stet) and the bound on a triangle's error
 (src/triangles.stet) have their own copies of the formula. So a change to legacy/lens.c has to be
 made in both files too, and no proof would notice if it weren't.
 

@@ -4,9 +4,8 @@ import csv
 import json { Json }
 import ./comparison { Comparison, Flaw, Version }
 import ./correction { Correction }
-import ./lookup { Decimals }
 import ./mesh { Mesh }
-import ./rounding { RoundedTables }
+import ./rounding { Decimals, RoundedTables }
 
 pub fn tables(correction: Correction, rounded: RoundedTables? = none) -> Text {
   var writer = csv.Writer.for_programs(',', :lf)

@@ -68,15 +68,3 @@ test "a dip of any width is found wherever it's planted, unless another fold com
   expect find_first(level_at([start, start + width, other]), 1500.0) is some(fold)
     and fold.panel.is_near(min(start, other), 1e-4)
 }
-
-test "a slope is found each time that the curve passes through it" {
-  // The slope is 2 (1 + 3 r² - r⁴), which is 6 where r² is 1 or 2.
-  curve = Curve { ..flat, scale: 2.0, k1: 1.0, k2: -0.2 }
-  expect find_slope(curve, 6.0, 1500.0).map(radius => radius.round_to(6)) == [1000.0, 1414.213562]
-  expect find_slope(curve, 6.0, 999.0).is_empty() and find_slope(curve, 7.0, 1500.0).is_empty()
-}
-
-test "a slope is found even if dividing it by the scale would overflow" {
-  curve = Curve { focal_length: 1.0, scale: 1e-300, k1: 1e302 }
-  expect find_slope(curve, 3e8, 1200.0) is [radius] and radius.is_near(1000.0, 1e-9)
-}

@@ -1,6 +1,5 @@
 // One color's lookup table, which has more entries where its curve bends more.
 import math { pi }
-import ./folds
 import ./old_lens { Curve, Positive, Ray }
 import ./solver
 
@@ -28,18 +27,6 @@ pub type Table {
 
 // 64-bit floats can't hold this curve to this tolerance.
 pub data BeyondPrecision {}
-
-// How many digits a rounded radius has after the point.
-pub type Decimals = Int where 0 <= it <= 9
-
-// What rounding would do to a table.
-pub table Damage   | message: LogLine {
-  not_increasing   | "wouldn't be strictly increasing"
-  out_of_tolerance | "would be out of tolerance"
-  too_short        | "would end inside the usable radius"
-  past_edge        | "would light the usable radius off the panel"
-  past_fold        | "would light the usable radius past its fold"
-}
 
 // A tolerance under this share of the largest view radius would be lost in the formula's rounding.
 const finest_relative_tolerance = 1e-12
@@ -119,57 +106,20 @@ pub fn Table.panel_radius(self, view_radius: F64) -> F64? {
   if radius < outer.ray.panel { radius } else { outer.ray.panel }
 }
 
-// Returns the table as it reads back once each radius is written with this many decimals. Fails
-// with the `Damage` if that breaks one of a table's rules.
-pub fn Table.rounded(self, decimals: Decimals) -> Table {
-  claim if succeeds { result.is_rounding_of(self, decimals) }
+// Returns a table of the same curve and tolerance, with just the center's entry.
+pub fn Table.center_only(self) -> Table {
+  claim identical(result.curve, @curve) and result.tolerance == @tolerance
+  claim result.entries.size == 1
 
-  var rounded = Table { curve: @curve, tolerance: @tolerance, entries: [@entries[0]] }
-  for at in 1..@entries.size {
-    invariant rounded.entries.size == at
-
-    previous = rounded.last()
-    next = Entry {
-      target: round_radius(@entries[at].target, decimals),
-      ray: Ray.through(@curve, round_radius(@entries[at].ray.panel, decimals)),
-    }
-
-    if not previous.precedes(next) { fail Damage.not_increasing }
-    is_accurate = next.ray.view.is_near(next.target, @tolerance)
-      and are_peaks_within(@curve, previous, next, @tolerance)
-    if not is_accurate { fail Damage.out_of_tolerance }
-    rounded.entries.push(next)
-  }
-
-  rounded
+  Table { curve: @curve, tolerance: @tolerance, entries: [@entries[0]] }
 }
 
-pub spec fn Table.is_rounding_of(self, exact: Table, decimals: Decimals) -> Bool {
-  identical(@curve, exact.curve)
-    and @tolerance == exact.tolerance
-    and @entries.size == exact.entries.size
-    and every at in 1..@entries.size { @entries[at].is_rounding_of(exact.entries[at], decimals) }
-}
+// It's up to the caller to check the pixels between the last entry and `next`.
+pub fn Table.push(edit self, next: Entry) {
+  proved require @last().precedes(next) and next.ray.view.is_near(next.target, @tolerance)
+  proved require identical(next.ray.curve, @curve)
 
-pub spec fn Entry.is_rounding_of(self, exact: Entry, decimals: Decimals) -> Bool {
-  @target == round_radius(exact.target, decimals)
-    and @ray.panel == round_radius(exact.ray.panel, decimals)
-}
-
-// This goes through the text, so that the number that's checked is the one that's saved.
-fn round_radius(radius: F64, decimals: Decimals) -> F64 {
-  radius.to_fixed(decimals).to_float() else panic("a table's radii are finite")
-}
-
-// Between two entries, the error peaks where the curve is as steep as the line that joins them.
-// Unlike `can_interpolate`, this keeps no margin, so it refuses no line that's within tolerance.
-fn are_peaks_within(curve: Curve, inner: Entry, outer: Entry, tolerance: Positive) -> Bool {
-  slope = (outer.target - inner.target) / (outer.ray.panel - inner.ray.panel)
-  peaks = folds.find_slope(curve, slope, outer.ray.panel).filter(peak => peak > inner.ray.panel)
-  peaks.all(peak => {
-    target = inner.target + slope * (peak - inner.ray.panel)
-    Ray.through(curve, peak).view.is_near(target, tolerance)
-  })
+  @entries.push(next)
 }
 
 // Adds `next`, after as many entries as it takes to get there within tolerance.
@@ -214,7 +164,7 @@ fn can_interpolate(curve: Curve, inner: Entry, outer: Entry, tolerance: Positive
   true
 }
 
-fn Entry.precedes(self, other: Entry) -> Bool {
+pub fn Entry.precedes(self, other: Entry) -> Bool {
   @target < other.target and @ray.panel < other.ray.panel
 }
 

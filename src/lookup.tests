@@ -1,9 +1,6 @@
+import ./folds
 import ./old_lens { OldLens }
-import ./samples { Shape, flat, folds_at_1000, pincushion }
-
-fn table_to_1000(curve: Curve, tolerance: Positive = 0.05) -> Table {
-  Table.build(curve, Ray.through(curve, 1000.0), tolerance)
-}
+import ./samples { Shape, flat, folds_at_1000, pincushion, table_to_1000, weaving }
 
 test "a flat lens needs only its two ends" {
   built = table_to_1000(flat)
@@ -35,13 +32,6 @@ test "an S-shaped curve isn't taken for straight because its middle is on the ch
   curve = Curve { ..flat, k1: 0.25, k2: -0.2 }
   expect table_to_1000(curve).panel_radius(250.0) is some(radius)
     and OldLens.forward(curve, radius).is_near(250.0, 0.05)
-}
-
-// Returns a curve that weaves around its chord from 0 to 1,000, and crosses it at these shares of
-// the way.
-fn weaving(first: F64, second: F64) -> Curve {
-  (a, b) = (first * first, second * second)
-  Curve { ..flat, k1: (a * b + a + b) / 10.0, k2: -(a + b + 1.0) / 10.0, k3: 0.1 }
 }
 
 test "the probes refuse a span whose worst pixel is just out of tolerance, wherever that is" {
@@ -84,49 +74,4 @@ test "entries, and the pixels between them, return to their targets" (
     expect OldLens.forward(curve, radius).is_near(target, strictness.tolerance)
     previous = radius
   }
-}
-
-test "a radius rounds to the nearest, and an exact half rounds up" {
-  (radius, decimals, expected) = each(
-    (609.375, 2, 609.38),
-    (1015.625, 2, 1015.63),
-    (2.5, 0, 3.0),
-    (0.49999999999999994, 0, 0.0),
-    (999.55, 1, 999.5),  // The float is a little under the half.
-    (999.9996, 3, 1000.0),
-    (1e300, 9, 1e300),
-  )
-
-  expect round_radius(radius, decimals) == expected
-}
-
-test "rounding that makes two entries equal in either column is refused" {
-  (scale, via) = each((0.1, 999.0), (10.0, 999.9), (10.0, 0.4))
-  curve = Curve { ..flat, scale }
-  built = Table.build(curve, Ray.through(curve, 1000.0), 50.0, via: Ray.through(curve, via))
-  expect built.rounded(0) fails :not_increasing
-  expect built.rounded(1).entries.size == 3
-}
-
-test "rounding may use up all of an entry's tolerance, but no more" {
-  // The last entry is seen at 1,062.5.
-  curve = Curve { ..flat, scale: 1.0625 }
-  expect table_to_1000(curve, 0.5).rounded(0).last().target == 1063.0
-  expect table_to_1000(curve, 0.4999).rounded(0) fails :out_of_tolerance
-}
-
-test "the peaks of a span tell its worst pixel to a thousandth, wherever that is" {
-  curve = weaving(F64(each(0..=6)) / 6.0, F64(each(0..=6)) / 6.0)
-  (start, end) = (Ray.through(curve, each(0.0, 450.0)), Ray.through(curve, 1000.0))
-
-  var worst = 0.0
-  for step in 1..200 {
-    share = F64(step) / 200.0
-    seen = OldLens.forward(curve, start.panel + (end.panel - start.panel) * share)
-    worst = max(worst, (seen - start.view - (end.view - start.view) * share).abs())
-  }
-
-  (inner, outer) = (Entry { target: start.view, ray: start }, Entry { target: end.view, ray: end })
-  expect not are_peaks_within(curve, inner, outer, worst * 0.9999)
-  expect are_peaks_within(curve, inner, outer, worst * 1.001)
 }

@@ -8,12 +8,11 @@ import ./comparison
 import ./correction { Correction, Unsolvable }
 import ./destinations { Clash }
 import ./headset { Headset }
-import ./lookup { Decimals }
 import ./mesh { Mesh }
 import ./old_lens { Positive }
 import ./report
 import ./rings { NoMesh }
-import ./rounding { RoundedTables, TooFewDecimals }
+import ./rounding { Decimals, RoundedTables, TooFewDecimals }
 import ./saving { MeshOutput, Results }
 
 type VertexLimit = Int where 4 <= it <= 1_000_000

@@ -1,7 +1,8 @@
 // Curves and headsets that the tests share.
 import arrays
 import ./headset { Distortion, Headset }
-import ./old_lens { Curve }
+import ./lookup { Table }
+import ./old_lens { Curve, Positive, Ray }
 
 // The sample headsets' files.
 pub const wide_json: Str = embed "../headsets/wide.json"
@@ -16,6 +17,17 @@ pub const folds_at_1000 = Curve { focal_length: 1000.0, k1: -1.0 / 3.0 }
 // With a focal length of 1,000, this folds at `panel_radius`, which is seen two thirds as far out.
 pub fn folding_at(panel_radius: F64) -> Distortion {
   Distortion { k1: -1.0 / (3.0 * (panel_radius / 1000.0).powi(2)) }
+}
+
+// Returns a curve that weaves around its chord from 0 to 1,000, and crosses it at these shares of
+// the way.
+pub fn weaving(first: F64, second: F64) -> Curve {
+  (a, b) = (first * first, second * second)
+  Curve { ..flat, k1: (a * b + a + b) / 10.0, k2: -(a + b + 1.0) / 10.0, k3: 0.1 }
+}
+
+pub fn table_to_1000(curve: Curve, tolerance: Positive = 0.05) -> Table {
+  Table.build(curve, Ray.through(curve, 1000.0), tolerance)
 }
 
 pub type Hundredths = Int where -100 <= it <= 100
