@@ -2,6 +2,7 @@
 import unicode
 import ./comparison { Comparison, Flaw, Version }
 import ./correction { Correction }
+import ./radii { radius_text }
 
 const ring_count = 10
 
@@ -65,22 +66,8 @@ fn ring_table(correction: Correction, comparison: Comparison) -> Text {
   unicode.format_table(rows, [unicode.Align.right; 5])
 }
 
-// Drops the digits after the tenths, since rounding up could name a radius that's past a fold.
-pub fn radius_text(radius: F64) -> Text {
-  digits = radius.without_exponent()
-  (whole, fraction) = digits.cut('.')
-  "{whole}.{(fraction else "0").first_bytes(1)}"
-}
-
-// Returns the radius as a reader of the summary knows it.
-pub fn printed_radius(radius: F64) -> F64 {
-  radius_text(radius).to_float() else panic("a printed radius is finite")
-}
-
 pub fn flaw_text(pixels: F64) -> Text {
   if pixels < 1e6 { pixels.to_fixed(3) } else { "lost" }
 }
 
-expect [0.0, 99.99, 1080.0].map(radius_text) == ["0.0", "99.9", "1080.0"]
-expect printed_radius(1373.49) == 1373.4
 expect [0.0126, 1e40, F64.infinity()].map(flaw_text) == ["0.013", "lost", "lost"]

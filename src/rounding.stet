@@ -3,7 +3,7 @@ import ./correction { Channel, Correction }
 import ./headset { Color, Headset }
 import ./lookup { Entry, Table }
 import ./old_lens { Curve, Positive, Ray }
-import ./report
+import ./radii { printed_radius }
 import ./slopes
 
 // How many digits a rounded radius has after the point.
@@ -57,7 +57,7 @@ pub fn RoundedTables.build(
   }
 
   claim if succeeds {
-    printed = report.printed_radius(correction.usable.view_radius)
+    printed = printed_radius(correction.usable.view_radius)
     every at, channel in correction.channels {
       lights_safely(headset, channel, result.tables[at], printed)
     }
@@ -65,7 +65,7 @@ pub fn RoundedTables.build(
 
   // The exact usable radius won't do. It's often an entry's own, so even the ninth decimal of that
   // entry could put it off the panel.
-  rim = report.printed_radius(correction.usable.view_radius)
+  rim = printed_radius(correction.usable.view_radius)
   red = round_channel(headset, correction.channels[0], decimals, rim)
   green = round_channel(headset, correction.channels[1], decimals, rim)
   blue = round_channel(headset, correction.channels[2], decimals, rim)
