@@ -3,11 +3,14 @@
 import ./correction { Channel, Correction }
 import ./headset { Headset }
 import ./old_lens { Positive }
-import ./rings { NoMesh, Vertex }
+import ./rings { NoMesh, RingVertex }
 import ./triangles { Point, is_seen_within, is_unflipped, turn }
 import ./triples
 
-// Its lit points are measured from the panel's top left corner.
+// To be seen at `view`, red, green and blue are lit at these points, which are measured from the
+// panel's top left corner.
+pub data Vertex { view: Point, lit: [Point; 3] }
+
 pub type Mesh { pub readonly vertices: List<Vertex>, pub readonly triangles: List<[Int; 3]> }
 
 // The rules in NOTES.md, for one color. They're written out, so they don't share a slip with the
@@ -67,8 +70,8 @@ pub fn Mesh.build(
 
     (inner, outer) = (layout[at - 1], layout[at])
     for number in outer.first..outer.end() {
-      Vertex { view, lit } = outer.vertex(number)
-      mesh.vertices.push(Vertex { view, lit: triples.map(lit, offset => center + offset) })
+      RingVertex { view, offsets } = outer.vertex(number)
+      mesh.vertices.push(Vertex { view, lit: triples.map(offsets, offset => center + offset) })
     }
 
     for side in 0..inner.size { mesh.triangles.append(rings.sector(inner, outer, side)) }

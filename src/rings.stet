@@ -11,11 +11,14 @@ import ./solver
 import ./triangles { Point }
 import ./triples
 
-// To be seen at `view`, red, green and blue are lit at these points.
-pub data Vertex { view: Point, lit: [Point; 3] }
+// To be seen at `view`, red, green and blue are lit at these offsets from the lens's center.
+pub data RingVertex { view: Point, offsets: [Point; 3] }
 
-// Evenly spaced vertices, numbered from `first`. The center is a ring of one.
-pub data Ring { view_radius: F64, rays: [Ray; 3], first: Int = 0, size: RingSize = 1 }
+// The rays of red, green and blue that are seen at `view_radius`.
+pub data Circle { view_radius: F64, rays: [Ray; 3] }
+
+// Evenly spaced vertices on a circle, numbered from `first`. The center is a ring of one.
+pub data Ring { circle: Circle, first: Int, size: RingSize }
 pub type RingSize = Int where it >= 1
 
 pub type NoMesh = too_many_vertices(limit: Int) | beyond_precision
@@ -44,7 +47,7 @@ pub fn lay_out(correction: Correction, tolerance: Positive, max_vertices: Int) -
   claim if succeeds { are_numbered_in_order(result) }
   claim if succeeds { result[result.size - 1].end() <= max_vertices }
   claim if succeeds {
-    result[result.size - 1].view_radius == correction.usable.view_radius
+    result[result.size - 1].circle.view_radius == correction.usable.view_radius
   }
 
   radius = correction.usable.view_radius
@@ -57,15 +60,15 @@ pub fn lay_out(correction: Correction, tolerance: Positive, max_vertices: Int) -
   least_rim_size = rim_size(radius, planner.allowed).to_int(3, max_vertices)
     else fail NoMesh.too_many_vertices(max_vertices)
   center_rays = triples.map([0, 1, 2], at => correction.channels[at].table.entries[0].ray)
-  center = Ring { view_radius: 0.0, rays: center_rays }
+  center = Circle { view_radius: 0.0, rays: center_rays }
   limits = triples.map([0, 1, 2], at => outermost_ray(correction.channels[at]))
   rim = planner.solve(radius, center, limits)
 
-  var rings: List<Ring> = [center]
+  var rings: List<Ring> = [Ring { circle: center, first: 0, size: 1 }]
   loop {
     inner = rings[rings.size - 1]
     if inner.end() > max_vertices { fail NoMesh.too_many_vertices(max_vertices) }
-    if inner.view_radius == radius { return rings }
+    if inner.circle.view_radius == radius { return rings }
     rings.push(planner.fit(inner, rim, least_rim_size) else planner.farthest_ring(inner, rim))
   }
 }
@@ -86,12 +89,11 @@ fn outermost_ray(channel: Channel) -> Ray {
 // The number after the ring's last vertex.
 pub fn Ring.end(self) -> Int { @first + @size }
 
-// Its lit points are measured from the lens's center.
-pub fn Ring.vertex(self, number: Int) -> Vertex {
+pub fn Ring.vertex(self, number: Int) -> RingVertex {
   angle = tau * (F64(number - @first) / F64(@size))
   direction = Vec2 { x: angle.cos(), y: angle.sin() }
-  lit = triples.map(@rays, ray => direction.scale(ray.panel))
-  Vertex { view: direction.scale(@view_radius), lit }
+  offsets = triples.map(@circle.rays, ray => direction.scale(ray.panel))
+  RingVertex { view: direction.scale(@circle.view_radius), offsets }
 }
 
 // Returns the triangles between one side of `inner` and the sides of `outer` that face it.
@@ -112,27 +114,27 @@ fn Ring.number(self, position: Int) -> Int { @first + position % @size }
 
 data Planner { channels: [Channel], allowed: Positive, precision: F64 }
 
-// Returns a ring at `view_radius`, lit between `inner` and `outer`, for `fit` to give a size.
-fn Planner.solve(self, view_radius: F64, inner: Ring, outer: [Ray; 3]) -> Ring {
+// Returns the circle at `view_radius`, which is lit between `inner` and `outer`.
+fn Planner.solve(self, view_radius: F64, inner: Circle, outer: [Ray; 3]) -> Circle {
   rays = triples.map([0, 1, 2], at => {
     solver.solve(@channels[at].curve, view_radius, inner.rays[at], outer[at], @precision)
       else fail NoMesh.beyond_precision
   })
 
-  Ring { view_radius, rays }
+  Circle { view_radius, rays }
 }
 
-fn Planner.farthest_ring(self, inner: Ring, rim: Ring) -> Ring {
+fn Planner.farthest_ring(self, inner: Ring, rim: Circle) -> Ring {
   claim if succeeds { result.first == inner.first + inner.size }
 
-  var low = inner.view_radius, high = rim.view_radius
+  var low = inner.circle.view_radius, high = rim.view_radius
   var farthest: Ring? = none
-  while high - low > (low - inner.view_radius) * gap_precision {
+  while high - low > (low - inner.circle.view_radius) * gap_precision {
     invariant if farthest is some(found) { found.first == inner.first + inner.size }
 
     middle = low + (high - low) / 2.0
     if not (low < middle < high) { break }
-    if @fit(inner, @solve(middle, inner, rim.rays), 3) is some(ring) {
+    if @fit(inner, @solve(middle, inner.circle, rim.rays), 3) is some(ring) {
       low = middle
       farthest = ring
     } else {
@@ -143,15 +145,17 @@ fn Planner.farthest_ring(self, inner: Ring, rim: Ring) -> Ring {
   farthest else fail NoMesh.beyond_precision
 }
 
-// Gives `outer` the least size that can follow `inner`, or twice that if its own sides need it.
-// Returns none if the ring is too far out to keep to the tolerance.
-fn Planner.fit(self, inner: Ring, outer: Ring, least_size: Int) -> Ring? {
-  var ring = Ring { ..outer, first: inner.end(), size: least_size.round_up(inner.size) }
+// Returns a ring on `circle` of the least size that can follow `inner`, or twice that if its own
+// sides need it. Returns none if the circle is too far out to keep to the tolerance.
+fn Planner.fit(self, inner: Ring, circle: Circle, least_size: Int) -> Ring? {
+  var ring = Ring { circle, first: inner.end(), size: least_size.round_up(inner.size) }
   if not @has_short_sides(ring) { ring.size *= 2 }
   if @has_short_sides(ring) and @can_join(inner, ring) { ring } else { none }
 }
 
 fn Planner.has_short_sides(self, ring: Ring) -> Bool {
+  // The sides are all alike, so the first stands for them. The bound on the error takes a triangle,
+  // and one with a repeated corner is just that side.
   side = triples.map([0, 1, 1], position => ring.vertex(ring.number(position)))
   @is_seen_within(side, @allowed * side_share)
 }
@@ -166,10 +170,10 @@ fn Planner.can_join(self, inner: Ring, outer: Ring) -> Bool {
   })
 }
 
-fn Planner.is_seen_within(self, corners: [Vertex; 3], allowed: Positive) -> Bool {
+fn Planner.is_seen_within(self, corners: [RingVertex; 3], allowed: Positive) -> Bool {
   view = triples.map(corners, corner => corner.view)
   [0, 1, 2].all(at => {
-    lit = triples.map(corners, corner => corner.lit[at])
-    triangles.is_seen_within(@channels[at].curve, lit, view, allowed)
+    offsets = triples.map(corners, corner => corner.offsets[at])
+    triangles.is_seen_within(@channels[at].curve, offsets, view, allowed)
   })
 }

@@ -14,15 +14,15 @@ test "a lens that doesn't bend needs only its rim, with enough sides to keep the
 test "rings run from the center to the usable rim, and each size is a multiple of the last" {
   correction = Correction.build(fringing, 0.5)
   rings = lay_out(correction, 0.5, 65536)
-  expect rings.size > 10 and rings[0].view_radius == 0.0
-  expect rings.last()?.view_radius == correction.usable.view_radius
+  expect rings.size > 10 and rings[0].circle.view_radius == 0.0
+  expect rings.last()?.circle.view_radius == correction.usable.view_radius
   for at in 1..rings.size {
     (inner, outer) = (rings[at - 1], rings[at])
-    expect inner.view_radius < outer.view_radius and outer.first == inner.end()
+    expect inner.circle.view_radius < outer.circle.view_radius and outer.first == inner.end()
     expect outer.size >= 3 and outer.size % inner.size == 0
     for color in 0..3 {
-      expect inner.rays[color].panel < outer.rays[color].panel <= 900.0
-      expect outer.rays[color].view.is_near(outer.view_radius, 0.005)
+      expect inner.circle.rays[color].panel < outer.circle.rays[color].panel <= 900.0
+      expect outer.circle.rays[color].view.is_near(outer.circle.view_radius, 0.005)
     }
   }
 }
@@ -35,9 +35,10 @@ test "the limit may be met exactly, and never changes the layout" {
 }
 
 test "a sector fans out from both ends of its inner side, and the last one closes the ring" {
-  center = Ring { view_radius: 0.0, rays: [Ray.through(flat, 0.0); 3] }
-  inner = Ring { ..center, first: 1, size: 3 }
-  outer = Ring { ..center, first: 4, size: 3 }
+  circle = Circle { view_radius: 0.0, rays: [Ray.through(flat, 0.0); 3] }
+  center = Ring { circle, first: 0, size: 1 }
+  inner = Ring { circle, first: 1, size: 3 }
+  outer = Ring { circle, first: 4, size: 3 }
   expect sector(center, inner, 0) == [[0, 1, 2], [0, 2, 3], [0, 3, 1]]
   expect sector(inner, outer, 0) == [[1, 4, 5], [1, 5, 2]]
   expect sector(inner, Ring { ..outer, size: 6 }, 2) == [[3, 8, 9], [1, 9, 4], [3, 9, 1]]
