@@ -20,6 +20,12 @@ pub fn is_unflipped(triangle: Triangle) -> Bool {
   left - right > rounding
 }
 
+// The formula's highest term is the radius times k3 r⁶, so an error is a polynomial of this degree.
+const formula_degree = 7
+
+// A polynomial's powers run from 0 to that degree.
+const power_count = formula_degree + 1
+
 // Rounding, here and in the old formula, moves an error by less than this share of the sum of the
 // sizes of the formula's terms.
 const rounding_margin = 128.0 * F64.epsilon()
@@ -49,16 +55,17 @@ pub fn is_seen_within(curve: Curve, lit: Triangle, view: Triangle, tolerance: Po
     magnification = raised.plus(ones[raised.degree], terms[power])
   }
 
-  wanted_x = ones[6].times(Patch.across(view, corner => corner.x / tolerance))
-  wanted_y = ones[6].times(Patch.across(view, corner => corner.y / tolerance))
+  // The wanted point is of degree 1, and has to be raised to the formula's degree to be subtracted.
+  wanted_x = ones[formula_degree - 1].times(Patch.across(view, corner => corner.x / tolerance))
+  wanted_y = ones[formula_degree - 1].times(Patch.across(view, corner => corner.y / tolerance))
   error_x = magnification.times(x).plus(wanted_x, -1.0)
   error_y = magnification.times(y).plus(wanted_y, -1.0)
 
   allowed = 1.0 - rounding_margin * (1.0 + terms.sum(term => term.abs()))
-  for i in 0..=7 {
-    for j in 0..=7 - i {
+  for i in 0..=formula_degree {
+    for j in 0..=formula_degree - i {
       error = Vec2 { x: error_x.coefficients[i][j], y: error_y.coefficients[i][j] }
-      if not (error.length() <= allowed * ones[7].coefficients[i][j]) { return false }
+      if not (error.length() <= allowed * ones[formula_degree].coefficients[i][j]) { return false }
     }
   }
 
@@ -67,11 +74,14 @@ pub fn is_seen_within(curve: Curve, lit: Triangle, view: Triangle, tolerance: Po
 
 // A polynomial in the weights a, b and c of a triangle's corners, whose terms all have one degree.
 // `coefficients[i][j]` goes with a to the i, b to the j, and c to the rest of that degree.
-data Patch { degree: Int, coefficients: [[F64; 8]; 8] = [[0.0; 8]; 8] }
+data Patch {
+  degree: Int,
+  coefficients: [[F64; power_count]; power_count] = [[0.0; power_count]; power_count],
+}
 
 // The powers of a + b + c. They're all 1, so they raise a patch's degree without changing its
 // values. Dividing a patch's coefficients by theirs gives its Bernstein coefficients.
-const ones: List<Patch> = List.filled_by(8, one_of_degree)
+const ones: List<Patch> = List.filled_by(power_count, one_of_degree)
 
 fn one_of_degree(degree: Int) -> Patch {
   var one = Patch.constant(1.0)
