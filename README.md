@@ -1,20 +1,51 @@
 # lenswarp
 
-A headset warps its picture to cancel the bending of its lenses. The old C module in legacy/ has the
-forward lens formula, and an inverse that stops after three guesses. `lenswarp` keeps calling that
-formula, and replaces the inverse with a bracketed solver and an adaptive lookup table for each of
-red, green and blue. It detects folds, maps the pixel errors and color fringes of both versions, and
-recommends the usable viewing radius. It can also save a warp mesh for a renderer to draw.
+A headset warps its picture to cancel the bending of its lenses. Given a description of a headset,
+`lenswarp` builds the lookup tables for that warp, one for each of red, green and blue, and
+recommends how far from the lens's center the picture can be used. It can also save a warp mesh for
+a renderer to draw.
 
-## Running it
-It needs a C compiler to build, and the folder tmp/main.foreign beside it to run.
+It replaces part of the old C module in legacy/, which has the forward lens formula and an inverse
+that stops after three guesses. `lenswarp` keeps calling that formula, but inverts it with a
+bracketed solver, and shows how the pixel errors and color fringes of the two versions compare.
+
+## Building a headset's tables
+### Describe the headset
+A headset is described by a JSON file. This one is [headsets/wide.json](headsets/wide.json):
+
+    {
+      "width": 2160,
+      "height": 2160,
+      "focal_length": 1250,
+      "red": { "scale": 0.994, "k1": 0.21, "k2": 0.22 },
+      "green": { "scale": 1.0, "k1": 0.22, "k2": 0.24 },
+      "blue": { "scale": 1.014, "k1": 0.24, "k2": 0.29 }
+    }
+
+Every length is in the panel's pixels. `width` and `height` are the size of one eye's panel. You can
+add `center_x` and `center_y` to say where the lens sits, rightward and downward from the panel's
+top left corner. They default to the panel's middle, and must be inside its border.
+
+Every radius is measured from the lens's center. So the panel's *edge* means the one nearest that
+center, and its *corner* the farthest. A *panel radius* is where a pixel is lit, and a *view radius*
+is where the eye sees it.
+
+Each color has a `scale` (1 by default) and `k1`, `k2` and `k3` (0 by default), for this formula:
+
+    r = panel radius / focal_length
+    view radius = panel radius × scale × (1 + k1 r² + k2 r⁴ + k3 r⁶)
+
+A *fold* is where that curve stops rising, so that it has no inverse.
+[headsets/folding.json](headsets/folding.json) describes a lens that folds.
+
+### Run the program
+Build it and run it from the project's top folder. The build needs a C compiler, and the program
+needs the folder tmp/main.foreign to stay beside it.
 
     stet build
-    tmp/main headsets/wide.json
-    tmp/main headsets/folding.json --tolerance 0.01 --out tmp/folding
-    tmp/main headsets/wide.json --mesh tmp/mesh.json
+    tmp/main headsets/wide.json --out tmp/wide
 
-The first run prints:
+That run prints this summary:
 
     Usable viewing radius: 1373.4 px (95.4° across), where red meets the panel's edge.
     The old inverse is within 0.05 px up to 544.5 px.
@@ -37,46 +68,28 @@ The first run prints:
     1236.0     99.349      0.013      35.370       0.012
     1373.4    214.107      0.013      66.987       0.012
 
-Everything is in pixels. A *panel radius* is where a pixel is lit, and a *view radius* is where the
-eye sees it. The *error* is how far the worst color is seen from its target, and the *fringe* is how
-far apart the colors are seen. A *fold* is where the lens curve stops rising, so that it has no
-inverse. `--tolerance` is the largest error that the tables and the mesh may have, 0.05 by default.
+The *usable radius* is the largest view radius that all three colors reach inside the panel's edge,
+and is at most 98% of any fold's view radius. A color's table ends at its first fold, or else at the
+panel's corner, so it can cover more than the usable radius.
 
-`--out FOLDER` saves three files:
+The *error* is how far the worst color is seen from its target, and the *fringe* is how far apart
+the colors are seen. Both are measured in the view, and not on the panel. `--tolerance PIXELS` sets
+the largest error that the tables and the mesh may have, which is 0.05 by default.
+
+### Use the saved files
+`--out FOLDER` makes the folder if it's missing, and saves three files there:
 
 | File | What it holds |
 |-|-|
-| tables.csv | Each color's entries, from view radius to panel radius. Interpolate linearly between them. |
-| placements.csv | The panel radius that each version lights for each color, with the error and the fringe, at 2,001 view radii |
-| maps.svg | For each version, a map of the errors, a map of the fringes, and a test pattern as the eye sees it |
-
-If one of them or the mesh can't be saved to, as when it's a folder or a named pipe, none is saved.
-Nor is any if two of them are the same file, by a hard link or a symbolic one, even to a file that
-doesn't exist yet.
-
-Only the saved files are kept apart. If the shell sends the summary to one of them, as in
-`--mesh m.json > m.json`, that file is saved whole and the summary is lost.
-
-Each file is replaced whole, but one at a time. If a save is interrupted, as by a kill or a full
-disk, new files may be left beside old ones, so run the command again.
-
-Runs that save into the same `--out` folder take turns, however it's spelled. One waits until the
-other has saved all its files, its mesh included. A killed run holds up no later one. On NFS or SMB,
-only runs on the same machine are sure to take turns.
-
-It exits with 1 if 64-bit floats can't hold a curve or the mesh to the tolerance, if the mesh needs
-too many vertices, or if the tables need more decimals. It exits with 2 for a wrong option, a wrong
-headset file, a file that can't be read or saved, an `--out` or a `--mesh` that would replace the
-headset file, two files of `--out` that are the same file, or a `--mesh` that would replace a file of
-`--out` or a file that isn't a mesh.
-
-A headset file that's reached through a link that leads out of the `--out` folder is refused too, as
-"access is denied". Give the file's own path instead.
+| tables.csv | It has each color's entries, from view radius to panel radius. Interpolate linearly between them. |
+| placements.csv | It has the panel radius that each version lights for each color, with the error and the fringe, at 2,001 view radii. |
+| maps.svg | For each version, it shows a map of the errors, a map of the fringes, and a test pattern as the eye sees it. |
 
 ## Fewer decimals
-With `--out`, `--decimals N` rounds each radius in tables.csv to the nearest number with N digits
-after the point, from 0 to 9. An exact half rounds up. Trailing zeros stay, there's no exponent, and
-with 0 there's no point. The summary, the other files and the mesh are the same as without it.
+`--decimals N`, which needs `--out`, rounds each radius in tables.csv to the nearest number with N
+digits after the point, from 0 to 9. An exact half rounds up, and no row is dropped or nudged.
+Trailing zeros stay, there's no exponent, and with 0 there's no point. The summary, the other files
+and the mesh are the same as without it.
 
     tmp/main headsets/wide.json --out tmp/wide --decimals 3
 
@@ -102,6 +115,10 @@ A rounded table that just meets an edge, as the headset file's digits give it, i
 `--mesh FILE` saves triangles that fill the usable circle, but for a sliver at its rim no wider than
 the tolerance. FILE's folder must exist or be the `--out` folder.
 
+    tmp/main headsets/wide.json --mesh tmp/mesh.json
+
+The file has this form:
+
     {"vertices": [[view_x, view_y, red_x, red_y, green_x, green_y, blue_x, blue_y], …],
      "triangles": [[a, b, c], …]}
 
@@ -119,27 +136,42 @@ never changes the mesh: one that doesn't fit is refused. The samples need this m
 | 0.5 | 2,251 | 1,387 |
 | 0.05 | 20,443 | 11,803 |
 
-`--mesh` replaces an existing ordinary file only if it's empty or begins like a mesh: `{` and then
-`"vertices"`, with any JSON white space before either. A link is judged by the file that it leads
-to. For any other file the run exits with 2 and saves nothing. Unless another refusal applies too,
-it says:
+## Exit codes
+The program exits with 0 if it succeeds. It exits with 1 if 64-bit floats can't hold a curve or the
+mesh to the tolerance, if the mesh needs too many vertices, or if the tables need more decimals. It
+exits with 2 for a wrong option, a wrong headset file, a file that can't be read or saved, or any
+of the refusals in the next section.
+
+## How files are saved
+A run saves up to four files: the three of `--out`, and the mesh. It saves none of them if:
+- One can't be saved to, as when it's a folder or a named pipe.
+- One is the headset file.
+- Two are the same file, by a hard link or a symbolic one, even to a file that doesn't exist yet.
+- `--mesh` would replace an ordinary file that isn't empty and doesn't begin like a mesh. A mesh
+  begins with `{` and then `"vertices"`, with any JSON white space before either. A link is judged
+  by the file that it leads to.
+
+In that last case, unless another refusal applies too, it says:
 
     lenswarp: --mesh would replace a file that isn't a mesh
 
-A named pipe is refused. With `--mesh /dev/stdout`, the summary follows the mesh, so the whole output
-isn't JSON.
+Runs that save into the same `--out` folder take turns, however it's spelled. One waits until the
+other has saved all its files, its mesh included. A killed run holds up no later one.
 
-## The headset file
-See [headsets/wide.json](headsets/wide.json). `width` and `height` are one eye's panel, and
-`focal_length` is in the panel's pixels. `center_x` and `center_y` say where the lens sits, in pixels
-rightward and downward from the panel's top left corner. They default to the panel's middle, and
-must be inside its border. Every radius is measured from there, so the panel's *edge* is the one
-nearest that center, and its *corner* the farthest.
+Saving has these limits:
+- Each file is replaced whole, but one at a time. If a save is interrupted, as by a kill or a full
+  disk, new files may be left beside old ones, so run the command again.
+- The summary isn't one of the saved files. If the shell sends it to one of them, as in
+  `--mesh m.json > m.json`, that file is saved whole and the summary is lost.
+- With `--mesh /dev/stdout`, the summary follows the mesh, so the whole output isn't JSON.
+- On NFS or SMB, only runs on the same machine are sure to take turns.
+- A headset file that's reached through a link that leads out of the `--out` folder is refused, as
+  "access is denied". Give the file's own path instead.
 
-Each color has a `scale` (1 by default) and `k1`, `k2` and `k3` (0 by default), for this formula:
-
-    r = panel radius / focal_length
-    view radius = panel radius × scale × (1 + k1 r² + k2 r⁴ + k3 r⁶)
+## Speed
+The largest tables have two million entries and take about 80 seconds to build, where the default
+tolerance takes under a tenth of a second. A mesh takes about 0.2 seconds at the default tolerance.
+One of a million vertices takes about 4 seconds and 500 MB of memory, and its file is 190 MB.
 
 ## What's proved, checked and tested
 The proofs start from the headset once it's parsed, and stop at the tables, the usable radius and
@@ -168,8 +200,9 @@ search detected, and a *lookup* is the program's own interpolation in a table, n
 - Nothing is saved until all three tables are built, and the rounded tables and the mesh too if they
   were asked for.
 - Before a file is saved, it's checked not to be the headset file, or one that this run has saved.
-- Before the first file is saved, every destination has passed a check that it can be saved to,
-  and the mesh's has passed a check of what it holds.
+- Before the first file is saved, every destination has passed a first check that it can be saved
+  to, and the mesh's has passed a check of what it holds. For a file with hard links, that first
+  check only opens it.
 - The `--out` folder is locked before any file is saved, the mesh included.
 
 **Checked on every run,** with a proof that nothing is built without passing:
@@ -198,12 +231,15 @@ search detected, and a *lookup* is the program's own interpolation in a table, n
 - That the mesh fills the usable circle and stays inside it, with no gaps or overlaps.
 - That the checks of the destinations change no file, and give the right answers, such as whether
   two paths lead to the same file.
+- That a file of `--out` with hard links gets the rest of its check before any file is saved.
 - That the folder's lock keeps other runs out until the last file is saved.
 - The C code, the comparison, and all that's printed or saved.
 
-The searches for folds and peaks (src/slopes.stet) and the bound on a triangle's error
+The slope that's searched for folds and peaks (src/slopes.stet) and the bound on a triangle's error
 (src/triangles.stet) have their own copies of the formula. So a change to legacy/lens.c has to be
 made in both files too, and no proof would notice if it weren't.
+
+`stet prove` checks the proofs, and `stet test --scripts` runs the tests and the scripts in test/.
 
 These scripts check the built program against test/model.py, which has a separate copy of the
 formula, and counts folds in exact fractions:
@@ -222,8 +258,5 @@ formula, and counts folds in exact fractions:
 test/path_spellings.py tries links and other spellings of `--mesh` and `--out` on a real disk, and
 test/random_destinations.py puts files, folders, pipes, sockets and links where the four files go.
 test/replaced_files.py gives `--mesh` files that begin like a mesh, or nearly do.
-test/taking_turns.py pauses or kills one run while another saves into the same folder.
-
-The largest tables have two million entries and take about 80 seconds to build, where the default
-tolerance takes under a tenth of a second. A mesh takes about 0.2 seconds at the default tolerance.
-One of a million vertices takes about 4 seconds and 500 MB of memory, and its file is 190 MB.
+test/taking_turns.py pauses or kills one run while another saves into the same folder. All the
+scripts run the program through test/program.py, and share the headsets in test/samples.py.
