@@ -1,8 +1,8 @@
 // Curves and headsets that the tests share.
-import arrays
 import ./headset { Distortion, Headset }
 import ./lookup { Table }
 import ./old_lens { Curve, Positive, Ray }
+import ./triples
 
 // The sample headsets' files.
 pub const wide_json: Str = embed "../headsets/wide.json"
@@ -58,7 +58,7 @@ pub fn headset_of(curve: Curve) -> Headset {
 
 // The same panel, with a shape for each of red, green and blue.
 pub fn headset_of_shapes(shapes: [Shape; 3]) -> Headset {
-  [red, green, blue] = arrays.map(shapes, shape => distortion_of(shape.curve()))
+  [red, green, blue] = triples.map(shapes, shape => distortion_of(shape.curve()))
   Headset { ..headset_of(flat), red, green, blue }
 }
 
